@@ -1,0 +1,47 @@
+const signs = "ABCDEFGHIJKLMNOPQRSTUVWXYZ0123456789 .,:;!?'\"-/()".char_list()
+
+// Points that lie close together along every cut of a shape.
+fn ink(strokes: [Stroke]) -> List<(F64, F64)> {
+  cuts(strokes).flat_map(((from, to)) => List.filled_by(13, step => {
+    part = F64(step) / 12.0
+    (F64(from.0) + part * F64(to.0 - from.0), F64(from.1) + part * F64(to.1 - from.1))
+  }))
+}
+
+fn farthest(points: [(F64, F64)], others: [(F64, F64)]) -> F64 {
+  var widest = 0.0
+  for (x, y) in points {
+    var nearest = 99.0
+    for (other_x, other_y) in others { nearest = min(nearest, (x - other_x).hypot(y - other_y)) }
+    widest = max(widest, nearest)
+  }
+
+  widest
+}
+
+// How far some part of one shape lies from all of the other. A groove is about 1.2 wide.
+fn gap(a: [Stroke], b: [Stroke]) -> F64 { max(farthest(ink(a), ink(b)), farthest(ink(b), ink(a))) }
+
+test "the alphabet has these signs, and no others in ASCII" {
+  sign = Char(u8(each(0..128)))
+  expect alphabet.is_sign(sign) == signs.has(sign)
+}
+
+test "an L is drawn each way round" {
+  expect outline(shape('L', :forward, false)) == "M-3 -6L-3 6L3 6"
+  expect outline(shape('L', :forward, true)) == "M3 -6L3 6L-3 6"
+  expect outline(shape('L', :mirrored, false)) == "M3 -6L3 6L-3 6"
+  expect outline(shape('L', :mirrored, true)) == "M-3 -6L-3 6L3 6"
+  expect outline(shape('L', :inverted, false)) == "M3 6L3 -6L-3 -6"
+  expect outline(shape('L', :inverted, true)) == "M-3 6L-3 -6L3 -6"
+}
+
+expect outline(shape('T', :forward, false)) == "M-4 -6L4 -6M0 -6L0 6"
+
+test "a flipped letter is more than a groove's width from every sign, itself included" {
+  for letter in signs.filter(is_flippable) {
+    flipped = shape(letter, :forward, true)
+    expect (letter, signs.filter(other => gap(flipped, shape(other, :forward, false)) < 1.5))
+      == (letter, [])
+  }
+}
