@@ -1,0 +1,23 @@
+fn accepted(text: Str) -> Text { to_text(accept(text).signs) }
+
+expect accepted("") == ""
+expect accepted(" \n\t") == ""
+expect accepted("  The ox\r\n\r\nturns,\u{a0}twice! ") == "THE OX TURNS, TWICE!"
+
+expect accepted("Crème bru\u{302}lée, Straße, Œuvre, Łódź, ﬁg")
+  == "CREME BRULEE, STRASSE, OEUVRE, LODZ, FIG"
+
+expect accepted("“It’s 9—or so…” [R&D]") == "\"IT'S 9-OR SO...\" (R AND D)"
+expect accepted("\u{feff}fur\u{ad}row") == "FURROW"
+
+test "what can't be carved is named once, and doesn't join its neighbors" {
+  result = accept("ox🐂cart 🐂 2³ βοῦς 5%")
+  expect to_text(result.signs) == "OX CART 2 5"
+  expect result.left_out == ["🐂", "³", "β", "ο", "ῦ", "ς", "%"]
+}
+
+test "accepted text is accepted again unchanged" (text: Text) {
+  once = accept(text).signs
+  expect accept(to_text(once)) == Accepted { signs: once, left_out: [] }
+  expect not to_text(once).contains("  ")
+}
