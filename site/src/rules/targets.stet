@@ -1,0 +1,149 @@
+// Chooses the letters that will face against their line. They're chosen in pairs, one from a
+// forward line and one from a return line, so that the two directions can be compared fairly.
+import random { Rng }
+import ./alphabet { is_flippable }
+import ./shapes { lopsided_letters }
+
+// A line's signs, in the order that they're read.
+pub type Line = List<Char>
+
+// A sign's place on a tablet. Its index counts from where its line starts to be read.
+pub data Spot { line: Int, index: Int, sign: Char }
+
+pub data Pair { forward: Spot, back: Spot }
+
+pub fn runs_forward(line: Int) -> Bool { line % 2 == 0 }
+
+pub fn Spot.is_on(self, lines: [Line]) -> Bool {
+  0 <= @line < lines.size and 0 <= @index < lines[@line].size and lines[@line][@index] == @sign
+}
+
+pub fn Spot.can_be_target(self, lines: [Line]) -> Bool { @is_on(lines) and is_flippable(@sign) }
+
+pub fn Pair.fits(self, lines: [Line]) -> Bool {
+  @forward.can_be_target(lines)
+    and runs_forward(@forward.line)
+    and @back.can_be_target(lines)
+    and not runs_forward(@back.line)
+}
+
+pub fn Pair.is_matched(self) -> Bool { @forward.sign == @back.sign }
+
+pub fn Pair.overlaps(self, other: Pair) -> Bool { @forward == other.forward or @back == other.back }
+
+pub spec fn are_apart(pairs: [Pair]) -> Bool {
+  every later in 0..pairs.size {
+    every earlier in 0..later { not pairs[earlier].overlaps(pairs[later]) }
+  }
+}
+
+// Two different letters are paired only when the matched pairs have used up every match there is.
+pub spec fn match_where_possible(pairs: [Pair], lines: [Line]) -> Bool {
+  (every pair in pairs { pair.is_matched() }) or every other: Pair {
+    if other.fits(lines) and other.is_matched() {
+      any pair in pairs { pair.is_matched() and pair.overlaps(other) }
+    }
+  }
+}
+
+pub spec fn leave_no_room(pairs: [Pair], lines: [Line]) -> Bool {
+  every other: Pair {
+    if other.fits(lines) {
+      any pair in pairs { pair.overlaps(other) }
+    }
+  }
+}
+
+// The `favored` letters are used first, if they can be matched.
+pub fn choose(lines: [Line], wanted: Size, favored: [Char], edit rng: Rng) -> List<Pair> {
+  claim every pair in result { pair.fits(lines) }
+  claim are_apart(result)
+  claim match_where_possible(result, lines)
+  claim result.size == wanted or (result.size < wanted and leave_no_room(result, lines))
+
+  // Ranking the letters at random gives a Q as good a chance as an E.
+  ranking = favored.list() + rng.sample(lopsided_letters, lopsided_letters.size)
+  var open = possible_pairs(lines), chosen = List<Pair>()
+  while chosen.size < wanted {
+    invariant chosen.size <= wanted and are_apart(chosen)
+    invariant every pair in chosen { pair.fits(lines) }
+    invariant every other: Pair {
+      open.has(other) == (other.fits(lines) and every pair in chosen { not pair.overlaps(other) })
+    }
+
+    invariant match_where_possible(chosen, lines)
+
+    pair = best_of(open, chosen, ranking, edit rng) else break
+    open = open.filter(other => not pair.overlaps(other))
+    chosen.push(pair)
+  }
+
+  chosen
+}
+
+fn flippable_spots(lines: [Line]) -> List<Spot> {
+  claim every spot: Spot { result.has(spot) == spot.can_be_target(lines) }
+
+  var spots = List<Spot>()
+  for line, signs in lines {
+    for index, sign in signs {
+      if is_flippable(sign) { spots.push(Spot { line, index, sign }) }
+    }
+  }
+
+  spots
+}
+
+fn possible_pairs(lines: [Line]) -> List<Pair> {
+  claim every pair: Pair { result.has(pair) == pair.fits(lines) }
+
+  spots = flippable_spots(lines)
+  var pairs = List<Pair>()
+  for i, forward in spots {
+    invariant every pair: Pair {
+      pairs.has(pair) == (pair.fits(lines) and spots[..i].has(pair.forward))
+    }
+
+    for j, back in spots {
+      invariant every pair: Pair {
+        pairs.has(pair)
+          == (pair.fits(lines)
+            and (spots[..i].has(pair.forward)
+              or (pair.forward == forward and spots[..j].has(pair.back))))
+      }
+
+      if runs_forward(forward.line) and not runs_forward(back.line) {
+        pairs.push(Pair { forward, back })
+      }
+    }
+  }
+
+  pairs
+}
+
+fn best_of(open: [Pair], chosen: [Pair], ranking: [Char], edit rng: Rng) -> Pair? {
+  claim (result is none) == open.is_empty()
+  claim if result is some(best) {
+    open.has(best) and (best.is_matched() or every pair in open { not pair.is_matched() })
+  }
+
+  var pool = open.filter(pair => pair.is_matched())
+  if pool.is_empty() { pool = open.list() }
+  rng.shuffle(edit pool)
+  pool.min_by(pair => dullness(pair, chosen, ranking))
+}
+
+// A good pair is clear of the other targets, and tries a letter that they haven't.
+fn dullness(pair: Pair, chosen: [Pair], ranking: [Char]) -> (Bool, Int, Int) {
+  is_crowded = crowds(pair.forward, chosen.map(other => other.forward))
+    or crowds(pair.back, chosen.map(other => other.back))
+  repeats = chosen.count(other => other.forward.sign == pair.forward.sign)
+  (is_crowded, repeats, ranking.find(pair.forward.sign) else ranking.size)
+}
+
+// A line may have two targets while another has none. If they were spread evenly, a player could
+// stop reading at the first.
+fn crowds(spot: Spot, others: [Spot]) -> Bool {
+  same_line = others.filter(other => other.line == spot.line)
+  same_line.size >= 2 or same_line.any(other => (other.index - spot.index).abs() < 3)
+}
