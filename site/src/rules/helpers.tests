@@ -1,0 +1,7 @@
+import random
+import ./tablet { ReturnWay, Slab, Tablet }
+
+pub fn carved(text: Str, return_way: ReturnWay = :mirrored) -> Tablet {
+  var signs = text.char_list(), rng = random.new(1)
+  Tablet.carve(edit signs, Slab { columns: 8, rows: 4 }, return_way, [], edit rng)
+}

@@ -1,0 +1,29 @@
+import ./targets { Line }
+
+pub type Columns = Int where it >= 1
+
+pub spec fn joined(lines: [Line]) -> [Char] { lines.flat_map(line => line) }
+
+// Breaks a text after a space where it can, and inside a word only if that fills a line. The space
+// stays on its line, so nothing is lost at a turn.
+pub fn wrap(text: [Char], columns: Columns) -> List<Line> {
+  claim joined(result) == text
+  claim every line in result { 1 <= line.size <= columns }
+
+  var lines = List<Line>(), start = 0
+  while start < text.size {
+    invariant 0 <= start <= text.size and joined(lines) == text[..start]
+
+    end = start + first_line_size(text[start..], columns)
+    lines.push(text[start..end].list())
+    start = end
+  }
+
+  lines
+}
+
+fn first_line_size(text: [Char], columns: Columns) -> Int {
+  if text.size <= columns { return text.size }
+  space = text[..columns].find_last(' ') else return columns
+  space + 1
+}
