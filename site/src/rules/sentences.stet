@@ -1,0 +1,77 @@
+// Makes up the news of an ancient village. The words lean on J, K, Q and Z, which ordinary English
+// would seldom put to the test.
+import random { Rng }
+import ./tablet { Slab }
+import ./wrap { wrap }
+
+const traits: List<Text> = [
+  "LAZY", "QUICK", "JOLLY", "DIZZY", "QUIET", "JEALOUS", "PROUD", "FRUGAL", "BRAVE", "PUZZLED",
+  "GRUFF", "KIND", "SLEEPY", "BAREFOOT",
+]
+
+const actors: List<Text> = [
+  "QUEEN", "JUDGE", "BAKER", "SCRIBE", "JACKAL", "POTTER", "GAZELLE", "FARMER", "KING", "LIZARD",
+  "OX", "DONKEY", "JUGGLER", "QUAIL",
+]
+
+const deeds: List<Text> = [
+  "BURIED", "SEIZED", "BORROWED", "DROPPED", "FOUND", "COUNTED", "FORGOT", "PACKED", "PRIZED",
+  "GUARDED", "TRADED", "REQUESTED",
+]
+
+const things: List<Text> = [
+  "SIX JARS OF FIGS", "A BRONZE PLOW", "TEN SACKS OF BARLEY", "A JADE FROG", "NINE QUINCES",
+  "THE GOLDEN FLEECE", "A CRACKED JUG", "FIVE BLACK GEESE", "A GLAZED CUP", "THE SACRED FLUTE",
+  "A QUARTZ RING",
+]
+
+const settings: List<Text> = [
+  "BEFORE DAWN", "AT THE MARKET", "IN THE MAZE", "BY THE QUARRY", "AFTER THE FLOOD", "AT DUSK",
+  "NEAR THE BRIDGE", "FOR A JOKE", "ON THE QUAY", "IN SPRING",
+]
+
+// Whole sentences that fill the slab's rows. If many tries all run over, the last one is used, and
+// goes on to another tablet as any long text does.
+pub fn compose(slab: Slab, edit rng: Rng) -> List<Char> {
+  var text = draft(slab, edit rng)
+  for _ in 0..200 {
+    if wrap(text, slab.columns).size == slab.rows { break }
+    text = draft(slab, edit rng)
+  }
+
+  text
+}
+
+fn draft(slab: Slab, edit rng: Rng) -> List<Char> {
+  var text = sentence("", edit rng)
+  while wrap(text.char_list(), slab.columns).size < slab.rows {
+    next = sentence(text, edit rng)
+    text += " {next}"
+  }
+
+  text.char_list()
+}
+
+fn sentence(so_far: Str, edit rng: Rng) -> Text {
+  kind = pick(traits, so_far, edit rng)
+  actor = pick(actors, so_far, edit rng)
+  deed = pick(deeds, so_far, edit rng)
+  thing = pick(things, so_far, edit rng)
+  setting = pick(settings, so_far, edit rng)
+  match rng.below(7) {
+    0 => "THE {kind} {actor} {deed} {thing}."
+    1 => "{setting}, THE {actor} {deed} {thing}."
+    2 => "A {kind} {actor} {deed} {thing} {setting}."
+    3 => "WHO {deed} {thing} {setting}?"
+    4 => "NEVER LEND {thing} TO A {kind} {actor}."
+    5 => "BRING THE {actor} {thing}!"
+    else => "THE {kind} {actor} SANG {setting}."
+  }
+}
+
+// One of the choices, and if possible one that the text hasn't used.
+fn pick(choices: [Text], so_far: Str, edit rng: Rng) -> Text {
+  var phrases = choices.list()
+  rng.shuffle(edit phrases)
+  phrases.first_where(phrase => not so_far.contains(phrase)) else phrases[0]
+}

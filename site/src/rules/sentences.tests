@@ -1,0 +1,20 @@
+import ./accept { accept, to_text }
+import ./tablet { Tablet }
+
+test "made-up sentences fill one tablet, and have several matched pairs of targets" {
+  slab = each(Slab { columns: 24, rows: 6 }, Slab { columns: 14, rows: 10 })
+  var rng = random.new(each(0..40))
+  var text = compose(slab, edit rng)
+  expect accept(to_text(text)).signs == text
+  expect text.last() is some('.' | '?' | '!')
+
+  tablet = Tablet.carve(edit text, slab, :mirrored, [], edit rng)
+  expect text.is_empty() and tablet.lines.size == slab.rows
+  expect 3 <= tablet.pairs.size <= 4 and tablet.pairs.all(pair => pair.is_matched())
+}
+
+test "a phrase is repeated only when all have been used" {
+  var rng = random.new(each(0..10))
+  expect pick(["OX", "KING", "QUAIL"], "THE OX AND THE QUAIL", edit rng) == "KING"
+  expect pick(["OX"], "THE OX", edit rng) == "OX"
+}
