@@ -1,0 +1,47 @@
+import ./helpers { carved }
+
+// The two Ns are the only letters here that can be flipped.
+fn started() -> Round {
+  var round = Round(carved("A TOWN, A MAN!"))
+  round.resume(1000)
+  round
+}
+
+const first_n = Spot { line: 0, index: 5, sign: 'N' }
+const second_n = Spot { line: 1, index: 4, sign: 'N' }
+const first_a = Spot { line: 0, index: 0, sign: 'A' }
+
+test "each line has its own time, finds, misses and false taps" {
+  var round = started()
+  for spot in [first_n, first_a, first_n, first_a, second_n] { round.tap(spot) }
+  expect not round.turn(3000)
+  expect round.mark(second_n) == :plain
+  expect round.turn(8000)
+  expect round.tallies() == [
+    Tally { letters: 5, ms: 2000, found: ['N'], false_taps: 1 },
+    Tally { letters: 4, ms: 5000, missed: ['N'] },
+  ]
+  expect not round.turn(9000)
+}
+
+test "pauses aren't timed, however often each button is pressed" {
+  var round = started()
+  round.resume(1500)
+  round.pause(2000)
+  round.pause(5000)
+  _ = round.turn(6000)
+  round.resume(10_000)
+  round.pause(10_300)
+  round.resume(20_000)
+  _ = round.turn(20_700)
+  _ = round.turn(21_700)
+  expect round.tallies().map(line => line.ms) == [2000, 1000]
+}
+
+test "the ox can't turn until it has crossed the line" {
+  var round = started()
+  _ = round.turn(1599)
+  expect round.line() == 0
+  _ = round.turn(1600)
+  expect round.line() == 1
+}

@@ -1,0 +1,41 @@
+import json { Json }
+
+// How the reading of some lines went.
+pub data Tally {
+  // The letters and digits that were read. Spaces and punctuation don't count.
+  letters: Size = 0,
+  ms: Size = 0,
+  found: List<Char> = [],
+  missed: List<Char> = [],
+  false_taps: Size = 0,
+}
+
+pub Tally is Json
+
+pub fn total(tallies: [Tally]) -> Tally {
+  Tally {
+    letters: tallies.sum(tally => Int(tally.letters)),
+    ms: tallies.sum(tally => Int(tally.ms)),
+    found: tallies.flat_map(tally => tally.found),
+    missed: tallies.flat_map(tally => tally.missed),
+    false_taps: tallies.sum(tally => Int(tally.false_taps)),
+  }
+}
+
+pub fn Tally.targets(self) -> Int { @found.size + @missed.size }
+
+// In letters a minute, or none if nothing was read.
+pub fn Tally.speed(self) -> Int? {
+  if @letters == 0 { none } else { rounded_ratio(@letters * 60_000, @ms) }
+}
+
+pub fn Tally.percent_missed(self) -> Int? { percent(@missed.size, @targets()) }
+
+// This speed, as a percentage of the other's.
+pub fn Tally.pace_against(self, other: Tally) -> Int? { percent(try @speed(), try other.speed()) }
+
+pub fn percent(part: Int, whole: Int) -> Int? { rounded_ratio(part * 100, whole) }
+
+fn rounded_ratio(top: Int, bottom: Int) -> Int? {
+  if bottom == 0 { none } else { (top + bottom / 2) / bottom }
+}
