@@ -1,0 +1,23 @@
+// The card that stands in the field while the clock is stopped.
+import ../game
+import ./glyph { Inscription }
+
+pub view Signpost() {
+  live way = game.current.tablet.return_way
+
+  <section class="signpost">
+    <h2>"Find the letters that face the wrong way"</h2>
+    <div
+      class="sample stone"
+      role="img"
+      aria-label="Two sample lines, each with one flipped letter"
+    >
+      <Inscription text="THE OX PLOWS" odd_one={7}/>
+      <Inscription text="THEN RETURNS" direction={@way} odd_one={5}/>
+    </div>
+    <p>
+      "Every second line runs back from the right, in mirror writing. Tap each letter that faces against its line, like the two ringed here. Then turn the ox."
+    </p>
+    <button class="primary" autofocus on.click={game.resume()}>"Start plowing"</button>
+  </section>
+}
