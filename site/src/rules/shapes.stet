@@ -1,4 +1,5 @@
 // How a sign looks on a line that runs each way, whether it faces with that line or against it.
+import json { Json }
 import ./alphabet { Point, Stroke, is_flippable }
 
 // A forward line runs left to right. The other two run right to left.
@@ -7,6 +8,8 @@ pub table Direction | label: Str {
   mirrored          | "Mirrored"
   inverted          | "Upside down"
 }
+
+pub Direction is Json
 
 // An inverted line is a forward one that has been given half a turn. On any line, a flipped sign
 // has its left and right swapped.
