@@ -1,18 +1,15 @@
-import ./game
-import ./views/field { Field }
+import ./keys
 import ./views/glyph { Inscription }
-import ./views/signpost { Signpost }
+import ./views/play { Play }
 
 view Page() {
-  <main>
+  <main on.keydown={keys.press(event)}>
     <header>
       <h1 aria-label="Read as the Ox Plows">
         <Inscription text="READ AS THE"/>
         <span class="return"><Inscription text="OX PLOWS" direction={:mirrored}/></span>
       </h1>
     </header>
-    <Field>
-      if game.current.phase == :ready { <Signpost/> }
-    </Field>
+    <Play/>
   </main>
 }

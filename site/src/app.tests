@@ -33,3 +33,23 @@ test "a double click on the ox turns it once, and a finished line takes no more 
   expect tab.count(css(".signs")) == 2
   expect tab.count(css(".line:not(.open) .sign:not([disabled])")) == 0
 }
+
+test "the open line is buried by Pause, by hiding the tab, and by a minute away" {
+  tab = open_tab("/")
+  tab.click("Start plowing")
+  wait(59s)
+  before = look(tab, :forward)
+  expect not before.is_empty()
+  match each("pause", "hide", "idle") {
+    "pause" => tab.click("Pause")
+    "hide" => {
+      tab.hide()
+      tab.show()
+    }
+    else => wait(1s)
+  }
+
+  expect tab.count(css(".sign")) == 0
+  tab.click("Plow on")
+  expect look(tab, :forward) == before
+}

@@ -5,6 +5,8 @@ import ./rules/sentences
 import ./rules/tablet { Slab, Tablet }
 import ./rules/targets { Spot }
 
+const idle_limit = 1m
+
 pub var current = first_round()
 
 // A phone gets shorter lines, so that each letter is wide enough to tap.
@@ -22,6 +24,23 @@ fn first_round() -> Round {
 
 pub fn resume() { @current.resume(now()) }
 
+pub fn pause() { @current.pause(now()) }
+
 pub fn tap(spot: Spot) { @current.tap(spot) }
 
 pub fn turn() { _ = @current.turn(now()) }
+
+task pause_when_hidden {
+  loop {
+    await Window.wait_for(["visibilitychange"])
+    if not Window.is_visible() { pause() }
+  }
+}
+
+// Otherwise one trip to the kitchen would swamp every real time in the charts.
+task pause_when_idle {
+  restart on @current
+
+  await sleep(idle_limit)
+  pause()
+}

@@ -1,6 +1,7 @@
 // The tablet lies under a field, and the ox uncovers it a line at a time.
 import icons { Icon }
 import ../game
+import ../keys
 import ../rules/alphabet { is_letter }
 import ../rules/round { Mark, crossing_ms }
 import ../rules/targets { Spot, runs_forward }
@@ -52,10 +53,12 @@ view Sign(spot: Spot) {
   live mark = game.current.mark(spot)
 
   <button
+    id="sign-{spot.line}-{spot.index}"
     class="plain sign {@mark.name}"
     aria-label={label(spot.sign, @mark)}
     tabindex="-1"
     disabled={not game.current.is_open(spot.line) or not is_letter(spot.sign)}
+    on.focus={keys.note_focus(spot)}
     on.click={game.tap(spot)}
   >
     <Glyph

@@ -4,9 +4,12 @@ import ./glyph { Inscription }
 
 pub view Signpost() {
   live way = game.current.tablet.return_way
+  live is_paused = game.current.phase == :paused
 
   <section class="signpost">
-    <h2>"Find the letters that face the wrong way"</h2>
+    <h2>
+      if @is_paused { "The ox is resting" } else { "Find the letters that face the wrong way" }
+    </h2>
     <div
       class="sample stone"
       role="img"
@@ -18,6 +21,8 @@ pub view Signpost() {
     <p>
       "Every second line runs back from the right, in mirror writing. Tap each letter that faces against its line, like the two ringed here. Then turn the ox."
     </p>
-    <button class="primary" autofocus on.click={game.resume()}>"Start plowing"</button>
+    <button class="primary" autofocus on.click={game.resume()}>
+      if @is_paused { "Plow on" } else { "Start plowing" }
+    </button>
   </section>
 }

@@ -1,0 +1,34 @@
+import test_tabs { css, open_tab, wait }
+import ./player { look }
+
+with test_tabs
+
+test "the arrows start from each line's own start, and Enter taps" {
+  tab = open_tab("/")
+  tab.press("enter")
+  tab.press("right")
+  expect tab.is_focused(css(look(tab, :forward)[0].selector))
+  tab.press("enter")
+  expect tab.count(css(".sign.found, .sign.mistaken")) == 1
+
+  wait(1s)
+  tab.press("down")
+  letters = look(tab, :mirrored).filter(seen => is_letter(seen.sign))
+  for _ in 0..9 { tab.press("left") }
+  tab.press("right")
+  expect tab.is_focused(css(letters[7].selector))
+}
+
+test "a held key turns the ox once, and a paused ox doesn't turn" {
+  tab = open_tab("/")
+  tab.click("Start plowing")
+  wait(1s)
+  tab.key_down("down")
+  wait(1s)
+  tab.key_repeat("down")
+  tab.key_up("down")
+  tab.press("p")
+  tab.press("down")
+  expect tab.is_visible("Line 2 of 6") and tab.is_visible("Mirrored, from the right")
+  expect tab.is_focused("Plow on")
+}
