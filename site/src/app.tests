@@ -1,5 +1,5 @@
 import test_tabs { css, open_tab, wait }
-import ./player { look, turn_after }
+import ./player { look, skim, turn_after }
 
 with test_tabs
 
@@ -52,4 +52,38 @@ test "the open line is buried by Pause, by hiding the tab, and by a minute away"
   expect tab.count(css(".sign")) == 0
   tab.click("Plow on")
   expect look(tab, :forward) == before
+}
+
+test "lines turn upside down after three tablets, even across a reload" {
+  set_time_limit(120s)
+  tab = open_tab("/")
+  for to_go in [2, 1] {
+    skim(tab)
+    expect tab.is_visible("Lines turn upside down after {to_go} more.")
+    tab.click("Next tablet, mirrored")
+  }
+
+  skim(tab)
+  expect tab.is_visible("Next tablet, upside down")
+  tab.click("Or have it mirrored")
+  expect tab.has_text(css(".signpost"), "in mirror writing")
+
+  tab.reload()
+  expect tab.is_visible("Tablet 4") and tab.has_text(css(".signpost"), "upside down")
+  tab.click("Start plowing")
+  turn_after(tab, 1s)
+  expect tab.is_visible("Upside down, from the right")
+  expect look(tab, :inverted).size > 10
+}
+
+test "two tabs that play at once each have their tablet saved, once" {
+  (first, second) = (open_tab("/"), open_tab("/"))
+  for tab in [first, second] { tab.click("Start plowing") }
+  for _ in 0..7 {
+    wait(1s)
+    for tab in [first, second] { tab.press("down") }
+  }
+
+  first.reload()
+  expect first.is_visible("Tablet 3")
 }

@@ -1,13 +1,15 @@
 // The tablet in play, and what the player can do with it.
 import random
+import ./progress
+import ./rules/history { Score }
 import ./rules/round { Round }
 import ./rules/sentences
-import ./rules/tablet { Slab, Tablet }
+import ./rules/tablet { ReturnWay, Slab, Tablet }
 import ./rules/targets { Spot }
 
 const idle_limit = 1m
 
-pub var current = first_round()
+pub var current = made_up_round(history.next_way(progress.scores))
 
 // A phone gets shorter lines, so that each letter is wide enough to tap.
 fn slab() -> Slab {
@@ -16,10 +18,16 @@ fn slab() -> Slab {
 
 fn now() -> Int { Clock.monotonic_micros() / 1000 }
 
-fn first_round() -> Round {
+fn made_up_round(way: ReturnWay) -> Round {
   var rng = random.new(Random.below(1 << 48))
   var text = sentences.compose(slab(), edit rng)
-  Round(Tablet.carve(edit text, slab(), :mirrored, [], edit rng))
+  Round(Tablet.carve(edit text, slab(), way, history.blind_spots(progress.recent), edit rng))
+}
+
+pub fn next_tablet(way: ReturnWay) { @current = made_up_round(way) }
+
+pub fn score() -> Score {
+  Score.from_lines(@current.tallies(), @current.tablet.return_way)
 }
 
 pub fn resume() { @current.resume(now()) }
@@ -28,7 +36,9 @@ pub fn pause() { @current.pause(now()) }
 
 pub fn tap(spot: Spot) { @current.tap(spot) }
 
-pub fn turn() { _ = @current.turn(now()) }
+pub fn turn() {
+  if @current.turn(now()) { progress.add(score()) }
+}
 
 task pause_when_hidden {
   loop {

@@ -30,3 +30,9 @@ pub fn turn_after(tab: BrowserTab, time: Duration) {
   wait(time)
   tab.click("Turn the ox")
 }
+
+// Starts the tablet that's waiting, and goes through it without tapping anything.
+pub fn skim(tab: BrowserTab) {
+  tab.click("Start plowing")
+  while tab.count(css(".line.open")) > 0 { turn_after(tab, 1s) }
+}

@@ -33,6 +33,10 @@ pub fn going(scores: [Score], direction: Direction) -> Tally {
   total(scores.map(score => score.going(direction)))
 }
 
+pub fn directions(scores: [Score]) -> List<Direction> {
+  Direction.all.filter(way => way == :forward or scores.any(score => score.return_way == way))
+}
+
 // Upside-down tablets take turns with mirrored ones, so that both speeds go on being measured.
 pub fn next_way(scores: [Score]) -> ReturnWay {
   if scores.size < tablets_before_inverted { return :mirrored }

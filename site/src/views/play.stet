@@ -2,6 +2,8 @@ import widgets/shortcuts
 import ../game
 import ../keys
 import ./field { Field }
+import ./figures { Bar, Bars, or_dash }
+import ./result { Result }
 import ./signpost { Signpost }
 
 pub view Play() {
@@ -10,7 +12,7 @@ pub view Play() {
       if game.current.phase is :ready | :paused { <Signpost/> }
     </Field>
     <aside>
-      if game.current.phase != :finished { <Guide/> }
+      if game.current.phase == :finished { <Result/> } else { <Guide/> }
     </aside>
   </div>
 }
@@ -30,9 +32,40 @@ view Guide() {
       "Pause"
     </button>
   </header>
+  if @line > 0 {
+    <LineSpeeds/>
+  } else {
+    <p class="muted">
+      "Early Greek masons often carved " <i>"boustrophedon"</i> ", “as the ox turns”. "
+      "One line runs out, and the next comes back with its letters mirrored."
+    </p>
+    <p class="muted">
+      "The rongorongo carvers of Easter Island went further, "
+      "and stood every second line on its head."
+    </p>
+  }
   <details class="wide-only">
     <summary>"Play by keyboard"</summary>
     <shortcuts.Sheet commands={keys.commands}/>
     <p class="muted">"Space or Enter taps the letter that you're on."</p>
   </details>
+}
+
+view LineSpeeds() {
+  live speeds = game.current.tallies().map(tally => tally.speed())
+  live fastest = @speeds.filter_map(speed => speed).max() else 0
+
+  <Bars name="line-speeds" title="Speed" unit="letters a minute">
+    for line, speed in @speeds key line {
+      direction = game.current.tablet.direction(line)
+      arrow = if direction == :forward { "→" } else { "←" }
+      <Bar
+        label="Line {line + 1} {arrow}"
+        direction={direction}
+        amount={speed}
+        most={@fastest}
+        figure={or_dash(speed)}
+      />
+    }
+  </Bars>
 }

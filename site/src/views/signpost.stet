@@ -1,5 +1,6 @@
 // The card that stands in the field while the clock is stopped.
 import ../game
+import ../progress
 import ./glyph { Inscription }
 
 pub view Signpost() {
@@ -7,6 +8,7 @@ pub view Signpost() {
   live is_paused = game.current.phase == :paused
 
   <section class="signpost">
+    if not @is_paused { <p class="kicker">"Tablet {progress.scores.size + 1}"</p> }
     <h2>
       if @is_paused { "The ox is resting" } else { "Find the letters that face the wrong way" }
     </h2>
@@ -19,7 +21,10 @@ pub view Signpost() {
       <Inscription text="THEN RETURNS" direction={@way} odd_one={5}/>
     </div>
     <p>
-      "Every second line runs back from the right, in mirror writing. Tap each letter that faces against its line, like the two ringed here. Then turn the ox."
+      "Every second line runs back from the right, "
+      if @way == :mirrored { "in mirror writing. " } else { "turned upside down. " }
+      "Tap any letter that faces against its line, like the two ringed here, and then turn the ox. "
+      "Some lines have none."
     </p>
     <button class="primary" autofocus on.click={game.resume()}>
       if @is_paused { "Plow on" } else { "Start plowing" }
