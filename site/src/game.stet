@@ -10,6 +10,8 @@ import ./rules/targets { Spot }
 const idle_limit = 1m
 
 pub var current = made_up_round(history.next_way(progress.scores))
+pub var is_own_text = false
+var uncarved = List<Char>()
 
 // A phone gets shorter lines, so that each letter is wide enough to tap.
 fn slab() -> Slab {
@@ -18,13 +20,47 @@ fn slab() -> Slab {
 
 fn now() -> Int { Clock.monotonic_micros() / 1000 }
 
-fn made_up_round(way: ReturnWay) -> Round {
-  var rng = random.new(Random.below(1 << 48))
-  var text = sentences.compose(slab(), edit rng)
-  Round(Tablet.carve(edit text, slab(), way, history.blind_spots(progress.recent), edit rng))
+fn fresh_rng() -> random.Rng { random.new(Random.below(1 << 48)) }
+
+fn carve(edit text: List<Char>, way: ReturnWay) -> Tablet {
+  var rng = fresh_rng()
+  Tablet.carve(edit text, slab(), way, history.blind_spots(progress.recent), edit rng)
 }
 
-pub fn next_tablet(way: ReturnWay) { @current = made_up_round(way) }
+fn made_up_round(way: ReturnWay) -> Round {
+  var rng = fresh_rng()
+  var text = sentences.compose(slab(), edit rng)
+  Round(carve(edit text, way))
+}
+
+// Goes on with the player's own text if there's any left.
+pub fn next_tablet(way: ReturnWay) {
+  @is_own_text = not @uncarved.is_empty()
+  var text = @uncarved
+  @current = if @is_own_text { Round(carve(edit text, way)) } else { made_up_round(way) }
+  @uncarved = text
+}
+
+// Returns false, and keeps the tablet in play, if the text's first tablet would have no targets.
+pub fn use_own_text(take text: List<Char>) -> Bool {
+  way = if @current.phase == :finished {
+    history.next_way(progress.scores)
+  } else {
+    @current.tablet.return_way
+  }
+
+  first = carve(edit text, way)
+  if first.pairs.is_empty() { return false }
+  @current = Round(first)
+  @uncarved = text
+  @is_own_text = true
+  true
+}
+
+pub fn drop_own_text() {
+  @uncarved.clear()
+  next_tablet(@current.tablet.return_way)
+}
 
 pub fn score() -> Score {
   Score.from_lines(@current.tallies(), @current.tablet.return_way)

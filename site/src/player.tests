@@ -36,3 +36,9 @@ pub fn skim(tab: BrowserTab) {
   tab.click("Start plowing")
   while tab.count(css(".line.open")) > 0 { turn_after(tab, 1s) }
 }
+
+pub fn paste_in(tab: BrowserTab, text: Str) {
+  tab.click("Your own text")
+  tab.paste("Text to carve", text)
+  tab.click("Carve it")
+}

@@ -13,19 +13,19 @@ pub data Accepted {
 pub fn accept(text: Str) -> Accepted {
   claim every sign in result.signs { sign == ' ' or is_sign(sign) }
 
-  var signs = List<Char>(), left_out = List<Text>()
+  var signs = List<Char>(), left_out = Set<Text>()
   for character in unicode.graphemes(text) {
     spelling = spell(character)
     if spelling.all(is_sign) {
       for sign in spelling { add(edit signs, sign) }
     } else {
-      left_out.push_unique(character)
+      left_out.add(character)
       add(edit signs, ' ')
     }
   }
 
   if signs.last() == ' ' { signs.pop() }
-  Accepted { signs, left_out }
+  Accepted { signs, left_out: left_out.keys() }
 }
 
 pub fn to_text(signs: [Char]) -> Text { signs.map(sign => "{sign}").join("") }

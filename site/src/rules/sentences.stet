@@ -30,8 +30,7 @@ const settings: List<Text> = [
   "NEAR THE BRIDGE", "FOR A JOKE", "ON THE QUAY", "IN SPRING",
 ]
 
-// Whole sentences that fill the slab's rows. If many tries all run over, the last one is used, and
-// goes on to another tablet as any long text does.
+// Whole sentences that fill the slab's rows. If many tries all run over, the last is used anyway.
 pub fn compose(slab: Slab, edit rng: Rng) -> List<Char> {
   var text = draft(slab, edit rng)
   for _ in 0..200 {

@@ -14,6 +14,6 @@
 }
 
 h2, p { margin: 0 }
-button { min-height: 2.75rem; padding-inline: 1.75rem; font-size: 1rem }
+.primary { min-height: 2.75rem; padding-inline: 1.75rem; font-size: 1rem }
 .sample { display: grid; gap: 6px; width: 100%; padding: 0.75rem 1rem; border-radius: 10px }
 .kicker { margin-bottom: -0.8rem; font-weight: 600; color: var(--primary-text) }

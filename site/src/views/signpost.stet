@@ -8,7 +8,11 @@ pub view Signpost() {
   live is_paused = game.current.phase == :paused
 
   <section class="signpost">
-    if not @is_paused { <p class="kicker">"Tablet {progress.scores.size + 1}"</p> }
+    if not @is_paused {
+      <p class="kicker">
+        "Tablet {progress.scores.size + 1}" if game.is_own_text { ", from your own text" }
+      </p>
+    }
     <h2>
       if @is_paused { "The ox is resting" } else { "Find the letters that face the wrong way" }
     </h2>
@@ -26,8 +30,11 @@ pub view Signpost() {
       "Tap any letter that faces against its line, like the two ringed here, and then turn the ox. "
       "Some lines have none."
     </p>
-    <button class="primary" autofocus on.click={game.resume()}>
+    <button id="plow" class="primary" autofocus on.click={game.resume()}>
       if @is_paused { "Plow on" } else { "Start plowing" }
     </button>
+    if game.is_own_text {
+      <button class="link" on.click={game.drop_own_text()}>"Use made-up sentences"</button>
+    }
   </section>
 }

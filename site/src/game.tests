@@ -1,0 +1,96 @@
+import test_tabs { css, open_tab, role, wait }
+import ./player { look, paste_in, skim, turn_after }
+import ./rules/accept { to_text }
+
+with test_tabs
+
+const poem = """
+  The curfew tolls the knell of parting day,
+  The lowing herd wind slowly o’er the lea,
+  The plowman homeward plods his weary way, 🐂
+  And leaves the world to darkness and to me.
+  """
+
+test "the strokes of a pasted text spell its preview exactly, across tablets" {
+  tab = open_tab("/")
+  tab.click("Your own text")
+  tab.type("Text to carve", poem)
+  accepted = "THE CURFEW TOLLS THE KNELL OF PARTING DAY, THE LOWING HERD WIND SLOWLY O'ER THE LEA, "
+    + "THE PLOWMAN HOMEWARD PLODS HIS WEARY WAY, AND LEAVES THE WORLD TO DARKNESS AND TO ME."
+  expect tab.texts(css(".accepted")) == [accepted]
+  expect tab.has_text(css(".left-out"), "left out: 🐂")
+  tab.click("Carve it")
+
+  var read_back = ""
+  for _ in 0..2 {
+    expect tab.is_visible("Use made-up sentences")
+    tab.click("Start plowing")
+    for line in 0..tab.count(css(".line")) {
+      seen = look(tab, if line % 2 == 0 { :forward } else { :mirrored })
+      read_back += to_text(seen.map(one => one.sign))
+      turn_after(tab, 1s)
+    }
+
+    tab.click("Next tablet, mirrored")
+  }
+
+  expect read_back == accepted
+  expect not tab.is_visible("Use made-up sentences")
+}
+
+test "a tablet's figures count each direction's letters, time, finds and false taps" {
+  tab = open_tab("/")
+
+  // The lines have 18, 18 and 10 letters, and only the two Ns can be flipped.
+  paste_in(tab, "Without a town a youth may wait a month to aim at a mammoth")
+  tab.click("Start plowing")
+  tab.double_click("N")
+  tab.click("Y")
+  turn_after(tab, 6s)
+  wait(10s)
+  tab.click("Pause")
+  wait(5m)
+  tab.click("Plow on")
+  turn_after(tab, 7s)
+  expect tab.texts(css(".line-speeds .figure")) == ["180", "64"]
+  expect tab.is_visible("N, found")
+    and tab.is_visible("N, missed")
+    and tab.is_visible("Y, false tap")
+
+  turn_after(tab, 8s)
+  expect tab.texts(css(".verdict > *")) == [
+    "You found 1 of 2",
+    "Mirrored, you read at 53% of your forward speed.",
+    "You made 1 false tap.",
+  ]
+  expect tab.texts(css(".speeds .figure")) == ["120", "64"]
+  expect tab.texts(css(".misses .figure")) == ["0 of 1", "1 of 1"]
+  expect tab.attribute(css(".speeds .mirrored rect"), "width") == "53"
+  expect tab.attribute(css(".misses .mirrored rect"), "width") == "100"
+}
+
+test "a text with nothing to find is refused, and the tablet in play is kept" {
+  tab = open_tab("/")
+  tab.click("Start plowing")
+  turn_after(tab, 1s)
+  paste_in(tab, "Wait, a mammoth? 12345")
+  expect tab.has_text(role(:alert), "nothing to find")
+  tab.type("Text to carve", "абвгдежзиклмнопрст")
+  expect tab.is_disabled("Carve it") and tab.count(role(:alert)) == 0
+  expect tab.has_text(css(".left-out"), "п р and 2 more")
+
+  tab.press("escape")
+  expect tab.is_visible("Line 2 of 6") and tab.is_visible("Plow on")
+  tab.click("Your own text")
+  expect tab.value("Text to carve") == "абвгдежзиклмнопрст"
+}
+
+test "a whole chapter can be pasted, and given up" {
+  set_time_limit(120s)
+  tab = open_tab("/")
+  paste_in(tab, "The quick brown ox jumps over the lazy dog. ".repeat(2000))
+  tab.click("Use made-up sentences")
+  skim(tab)
+  tab.click("Next tablet, mirrored")
+  expect not tab.is_visible("Use made-up sentences")
+}

@@ -1,0 +1,62 @@
+// The dialog for pasting a text, which shows exactly what would be carved.
+import widgets/dialog
+import ../game
+import ../rules/accept { Accepted, accept, to_text }
+
+const most_named = 16
+
+// The draft outlasts the dialog, so a stray click outside it loses nothing.
+var draft = ""
+
+pub view OwnText(on.close, on.carve) {
+  var is_refused = false
+  live accepted = accept(@draft)
+
+  fn carve() {
+    if game.use_own_text(@accepted.signs) { on.carve() } else { @is_refused = true }
+  }
+
+  <dialog.Dialog aria-label="Carve your own text" on.close={on.close()}>
+    <form on.submit={carve()}>
+      <h2>"Carve your own text"</h2>
+      <label>
+        "Text to carve"
+        <textarea
+          autofocus
+          placeholder="Paste a sentence, a poem or a chapter."
+          value={edit @draft}
+          on.input={@is_refused = false}
+        ></textarea>
+      </label>
+      <Preview accepted={@accepted}/>
+      if @is_refused {
+        <p class="alert danger" role="alert">
+          "The first tablet would have nothing to find. Add a few words, so that a forward line "
+          "and a return line each have a letter that can be flipped, such as E, N, R or S."
+        </p>
+      }
+      <footer>
+        <button type="button" on.click={on.close()}>"Cancel"</button>
+        <button class="primary" disabled={@accepted.signs.is_empty()}>"Carve it"</button>
+      </footer>
+    </form>
+  </dialog.Dialog>
+}
+
+view Preview(accepted: Accepted) {
+  live unnamed = accepted.left_out.size - most_named
+
+  if not accepted.signs.is_empty() {
+    <div>
+      <small class="muted">"This is what will be carved, on as many tablets as it takes."</small>
+      <p class="accepted stone" tabindex="0">{to_text(accepted.signs)}</p>
+    </div>
+  }
+  if not accepted.left_out.is_empty() {
+    <p class="left-out warning" role="status">
+      "The alphabet has no sign for these, so they're left out: "
+      {accepted.left_out.first_items(most_named).join(" ")}
+      if @unnamed > 0 { " and {@unnamed} more" }
+    </p>
+  }
+}
