@@ -11,6 +11,7 @@
 h2, h3 { font-family: var(--font-heading) }
 h2 { font-size: 1.5rem }
 h3 { font-size: 1.2rem }
+h3 small { font: 0.8rem var(--font-sans); color: var(--muted-foreground); letter-spacing: 0 }
 
 /* Each direction has one color, wherever it's charted. */
 .forward { --direction: light-dark(#2b6a8f, #74b6dd) }

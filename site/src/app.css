@@ -13,3 +13,6 @@ h1 { width: clamp(9rem, 26vw, 16rem); margin: 0 }
 
 /* The title's second line has 8 signs to the first's 11. */
 .return { display: block; width: calc(100% * 8 / 11); margin-left: auto; color: var(--primary-text) }
+
+.screens { margin: 0 0 0 auto }
+main :global([role="tabpanel"]) { padding: 0 }

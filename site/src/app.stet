@@ -1,11 +1,25 @@
 import icons { Icon }
+import widgets/tabs
+import widgets/tooltips
 import ./game
 import ./keys
 import ./views/glyph { Inscription }
 import ./views/own_text { OwnText }
 import ./views/play { Play }
+import ./views/report { Report }
 
+table Screen | label: Str {
+  tablet     | "Tablet"
+  progress   | "Progress"
+}
+
+var screen = Screen.tablet
 var is_pasting = false
+
+fn show(chosen: Screen) {
+  game.pause()
+  @screen = chosen
+}
 
 fn start_pasting() {
   game.pause()
@@ -14,6 +28,7 @@ fn start_pasting() {
 
 fn finish_pasting() {
   @is_pasting = false
+  @screen = :tablet
   Window.focus("plow")
 }
 
@@ -24,11 +39,27 @@ view Page() {
         <Inscription text="READ AS THE"/>
         <span class="return"><Inscription text="OX PLOWS" direction={:mirrored}/></span>
       </h1>
+      <tabs.Tabs
+        id="screens"
+        class="screens"
+        aria-label="Screens"
+        items={Screen.all}
+        selected={@screen}
+        on.select={show(value)}
+      >
+        view label(tab) { {tab.label} }
+      </tabs.Tabs>
       <button on.click={start_pasting()}>
         <Icon name={icons.clipboard_paste}/>"Your own text"
       </button>
     </header>
-    <Play/>
+    <tabs.Panel id="screens">
+      match @screen {
+        :tablet => <Play/>
+        :progress => <Report on.play={show(:tablet)}/>
+      }
+    </tabs.Panel>
+    <tooltips.Tooltips/>
     if @is_pasting {
       <OwnText on.close={@is_pasting = false} on.carve={finish_pasting()}/>
     }

@@ -1,5 +1,4 @@
 h3 { margin: 0 0 0.4rem }
-small { font: 0.8rem var(--font-sans); color: var(--muted-foreground); letter-spacing: 0 }
 ul { display: grid; gap: 0.35rem; margin: 0; padding: 0 }
 
 .bar { display: grid; grid-template-columns: 5.8rem 1fr 4rem; gap: 0.4rem; align-items: center; font-size: 0.9rem }

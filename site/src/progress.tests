@@ -1,0 +1,71 @@
+import test_tabs { BrowserTab, css, open_tab }
+import ./rules/tally { Tally }
+
+with test_tabs
+
+fn lines(letters: Size, seconds: Size, found: Str, missed: Str, false_taps: Size = 0) -> Tally {
+  Tally {
+    letters,
+    ms: seconds * 1000,
+    found: found.char_list(),
+    missed: missed.char_list(),
+    false_taps,
+  }
+}
+
+const three_tablets: List<Score> = [
+  Score {
+    return_way: :mirrored,
+    forward: lines(50, 10, "ENZ", ""),
+    back: lines(50, 30, "", "ENZ", false_taps: 1),
+  },
+  Score {
+    return_way: :inverted,
+    forward: lines(60, 20, "E", "Z", false_taps: 2),
+    back: lines(40, 30, "E", "Z", false_taps: 1),
+  },
+  Score { return_way: :mirrored, forward: lines(60, 10, "NR", ""), back: lines(50, 15, "R", "N") },
+]
+
+fn open_progress(played: [Score]) -> BrowserTab {
+  tab = open_tab("/")
+  tab.store(:local, "ox-plows.scores", json.encode(Saved { scores: played.list() }))
+  tab.reload()
+  tab.click("Progress")
+  tab
+}
+
+test "the bars compare speed and misses in each direction" {
+  tab = open_progress(three_tablets)
+  expect tab.is_visible("Your mirror reading has gone from 100 to 200 letters a minute")
+  expect tab.texts(css(".speeds .label")) == ["Forward", "Mirrored", "Upside down"]
+  expect tab.texts(css(".speeds .figure")) == ["255", "133", "80"]
+  expect tab.texts(css(".misses .figure")) == ["1 of 7", "4 of 5", "1 of 2"]
+  expect tab.attribute(css(".speeds .inverted rect"), "width") == "31"
+  expect tab.attribute(css(".misses .mirrored rect"), "width") == "80"
+}
+
+test "the mirrored line joins the mirrored tablets, and skips the one between" {
+  tab = open_progress(three_tablets)
+  expect tab.texts(css(".trend .speed")) == ["0", "100", "200", "300", "400"]
+  segment = css(".series.mirrored line:last-of-type")
+  expect ["x1", "y1", "x2", "y2"].filter_map(name => tab.attribute(segment, name))
+    == ["16.7%", "75.0%", "83.3%", "50.0%"]
+  expect tab.attribute(css(".series.inverted circle"), "cy") == "80.0%"
+  expect tab.count(css(".series.forward circle")) == 3
+}
+
+test "old tablets drop out of the charts" {
+  tab = open_progress(three_tablets + List.filled(19, three_tablets[2]))
+  expect tab.is_visible("The charts cover your last 20 tablets.")
+  expect tab.texts(css(".speeds .figure")) == ["360", "200"]
+  expect tab.texts(css(".trend .tablet")).last() == "22"
+}
+
+test "looking at an empty chart pauses the tablet, and leads back to it" {
+  tab = open_tab("/")
+  tab.click("Start plowing")
+  tab.click("Progress")
+  tab.click("Go to the tablet")
+  expect tab.is_visible("The ox is resting")
+}

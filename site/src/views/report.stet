@@ -1,0 +1,41 @@
+// The progress screen.
+import ../progress
+import ../rules/history { Score }
+import ./figures { Comparison }
+import ./glyph { Inscription }
+import ./trend { Trend }
+
+pub view Report(on.play) {
+  live older = progress.scores.size - progress.recent.size
+
+  if progress.scores.is_empty() {
+    <section class="panel fallow">
+      <div class="stone">
+        <Inscription text="THIS FIELD "/>
+        <Inscription text="LIES FALLOW" direction={:mirrored}/>
+      </div>
+      <p>"Finish a tablet, and your speed and misses in each direction will be charted here."</p>
+      <button class="primary" on.click={on.play()}>"Go to the tablet"</button>
+    </section>
+    return
+  }
+
+  <div class="report">
+    <hgroup>
+      <h2>{headline(progress.scores)}</h2>
+      if @older > 0 {
+        <p>"The charts cover your last {progress.recent.size} tablets."</p>
+      }
+    </hgroup>
+    <div class="panel beside"><Trend scores={progress.recent} first_number={@older + 1}/></div>
+    <div class="panel beside"><Comparison scores={progress.recent}/></div>
+  </div>
+}
+
+fn headline(scores: [Score]) -> Text {
+  match scores.filter_map(score => score.going(:mirrored).speed()) {
+    [] => "You haven't read a mirrored line yet"
+    [only] => "You read mirror writing at {only} letters a minute"
+    [first, .., latest] => "Your mirror reading has gone from {first} to {latest} letters a minute"
+  }
+}
