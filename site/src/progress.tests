@@ -1,4 +1,5 @@
 import test_tabs { BrowserTab, css, open_tab }
+import ./player { look, paste_in }
 import ./rules/tally { Tally }
 
 with test_tabs
@@ -60,6 +61,7 @@ test "old tablets drop out of the charts" {
   expect tab.is_visible("The charts cover your last 20 tablets.")
   expect tab.texts(css(".speeds .figure")) == ["360", "200"]
   expect tab.texts(css(".trend .tablet")).last() == "22"
+  expect tab.is_visible("You hardly notice a reversed N")
 }
 
 test "looking at an empty chart pauses the tablet, and leads back to it" {
@@ -68,4 +70,20 @@ test "looking at an empty chart pauses the tablet, and leads back to it" {
   tab.click("Progress")
   tab.click("Go to the tablet")
   expect tab.is_visible("The ox is resting")
+}
+
+test "the letters that slip past are named, worst first" {
+  tab = open_progress(three_tablets)
+  expect tab.is_visible("You hardly notice a reversed Z or N")
+  expect tab.texts(css(".letters small"))[..5]
+    == ["missed 3 of 4", "missed 2 of 4", "missed 1 of 4", "missed 0 of 2", "not met"]
+  expect tab.attribute(css(".letters li:nth-child(3) .stone"), "aria-label") == "E"
+  expect tab.count(css(".letters .blind")) == 2
+}
+
+test "a new tablet favors the letter that's missed most" {
+  tab = open_progress(three_tablets)
+  paste_in(tab, "Lazy frogs kept back lazy frogs kept")
+  tab.click("Start plowing")
+  expect look(tab, :forward).filter(seen => seen.is_flipped).map(seen => seen.sign) == ['Z']
 }

@@ -3,6 +3,7 @@ import ../progress
 import ../rules/history { Score }
 import ./figures { Comparison }
 import ./glyph { Inscription }
+import ./letters { Letters }
 import ./trend { Trend }
 
 pub view Report(on.play) {
@@ -29,6 +30,7 @@ pub view Report(on.play) {
     </hgroup>
     <div class="panel beside"><Trend scores={progress.recent} first_number={@older + 1}/></div>
     <div class="panel beside"><Comparison scores={progress.recent}/></div>
+    <section class="panel"><Letters scores={progress.recent}/></section>
   </div>
 }
 

@@ -1,0 +1,49 @@
+// Names the letters whose reversal the player hardly notices.
+import ../rules/history { LetterScore, Score, blind_spots, letter_scores }
+import ../rules/tally { percent }
+import ./glyph { Glyph }
+
+pub view Letters(scores: [Score]) {
+  live blind = blind_spots(scores)
+
+  <hgroup class="blind-spots">
+    if @blind.is_empty() {
+      <h3>"No letter keeps slipping past you"</h3>
+      <p>"A letter is named here once you've missed it twice, and at least half the time."</p>
+    } else {
+      <h3>"You hardly notice a reversed {either(@blind)}"</h3>
+      <p>
+        "That's two misses or more, and at least half the time. New tablets will favor such letters."
+      </p>
+    }
+  </hgroup>
+  <ul class="letters">
+    for score in letter_scores(scores) { <Tile score={score}/> }
+  </ul>
+}
+
+view Tile(score: LetterScore) {
+  <li class.untried={score.targets == 0}>
+    <div class="stone" class.blind={score.is_blind_spot()} role="img" aria-label="{score.letter}">
+      <span><Glyph sign={score.letter}/></span>
+      <span class.missed={score.is_blind_spot()}>
+        <Glyph sign={score.letter} is_flipped={true}/>
+      </span>
+    </div>
+    <div class="gauge">
+      <div style.width="{percent(score.missed, score.targets) else 0}%"></div>
+    </div>
+    <small>
+      if score.targets == 0 { "not met" } else { "missed {score.missed} of {score.targets}" }
+    </small>
+  </li>
+}
+
+fn either(letters: [Char]) -> Text {
+  var names = letters.map(letter => "{letter}")
+  last = names.pop() else return ""
+  if names.is_empty() { last } else { "{names.join(", ")} or {last}" }
+}
+
+expect either(['N']) == "N"
+expect either(['N', 'S', 'Z']) == "N, S or Z"
