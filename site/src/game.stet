@@ -62,6 +62,12 @@ pub fn drop_own_text() {
   next_tablet(@current.tablet.return_way)
 }
 
+pub fn start_over() {
+  progress.erase()
+  @uncarved.clear()
+  next_tablet(history.next_way([]))
+}
+
 pub fn score() -> Score {
   Score.from_lines(@current.tallies(), @current.tablet.return_way)
 }

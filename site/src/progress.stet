@@ -12,4 +12,6 @@ live saved = storage.slot("ox-plows.scores", Saved {})
 pub live scores = @saved.value.scores
 pub live recent = @scores.last_items(charted_tablets).list()
 
+pub fn erase() { @saved.set(Saved {}) }
+
 pub fn add(score: Score) { @saved.change(it => it.scores.push(score)) }

@@ -87,3 +87,30 @@ test "a new tablet favors the letter that's missed most" {
   tab.click("Start plowing")
   expect look(tab, :forward).filter(seen => seen.is_flipped).map(seen => seen.sign) == ['Z']
 }
+
+test "the table lists every tablet, newest first" {
+  tab = open_progress(three_tablets)
+  expect tab.texts(css("tbody tr > *")).chunks(7).map(row => row.join(" | ")) == [
+    "3 | Mirrored | 360 | 200 | 3 | 1 | 0",
+    "2 | Upside down | 180 | 80 | 2 | 2 | 3",
+    "1 | Mirrored | 300 | 100 | 3 | 3 | 1",
+  ]
+}
+
+test "erasing asks first, and then starts again from a mirrored tablet" {
+  tab = open_progress(three_tablets)
+  tab.click("Erase my progress")
+  tab.click("Cancel")
+  expect tab.count(css("tbody tr")) == 3
+  tab.click("Erase my progress")
+  tab.click("Erase")
+  tab.click("Go to the tablet")
+  expect tab.is_visible("Tablet 1") and tab.has_text(css(".signpost"), "in mirror writing")
+}
+
+test "saved progress that can't be read doesn't stop the game" {
+  tab = open_tab("/")
+  tab.store(:local, "ox-plows.scores", `{"scores": [{"return_way": "sideways"}]}`)
+  tab.reload()
+  expect tab.is_visible("Tablet 1")
+}

@@ -3,6 +3,7 @@ import ../progress
 import ../rules/history { Score }
 import ./figures { Comparison }
 import ./glyph { Inscription }
+import ./ledger { Ledger }
 import ./letters { Letters }
 import ./trend { Trend }
 
@@ -31,6 +32,7 @@ pub view Report(on.play) {
     <div class="panel beside"><Trend scores={progress.recent} first_number={@older + 1}/></div>
     <div class="panel beside"><Comparison scores={progress.recent}/></div>
     <section class="panel"><Letters scores={progress.recent}/></section>
+    <section class="panel"><Ledger/></section>
   </div>
 }
 

@@ -1,0 +1,64 @@
+// A table of every finished tablet.
+import fields
+import extra/data_table
+import widgets/dialog
+import ../game
+import ../progress
+import ../rules/history { Score }
+import ../rules/tally { total }
+
+pub data Entry {
+  number: Int,
+  return_way: Text,
+  forward_speed: Int?,
+  return_speed: Int?,
+  found: Int,
+  missed: Int,
+  false_taps: Int,
+}
+
+pub Entry is fields.Fields
+
+fn entry(number: Int, score: Score) -> Entry {
+  all = total([score.forward, score.back])
+  Entry {
+    number,
+    return_way: score.return_way.label,
+    forward_speed: score.forward.speed(),
+    return_speed: score.back.speed(),
+    found: all.found.size,
+    missed: all.missed.size,
+    false_taps: all.false_taps,
+  }
+}
+
+action ask_to_erase() {
+  skip if running
+
+  detail = "You'll start again from the first tablet, with empty charts."
+  if await dialog.confirm("Erase your progress?", detail, accept: "Erase", is_destructive: true) {
+    game.start_over()
+  }
+}
+
+pub view Ledger() {
+  live entries = List.filled_by(progress.scores.size, i => entry(i + 1, progress.scores[i]))
+  live columns = [
+    data_table.column("number", "Tablet"),
+    data_table.column("return_way", "Return lines"),
+    data_table.column("forward_speed", "Forward speed", numeric: true),
+    data_table.column("return_speed", "Return speed", numeric: true),
+    data_table.column("found", "Found", numeric: true),
+    data_table.column("missed", "Missed", numeric: true),
+    data_table.column("false_taps", "False taps", numeric: true),
+  ]
+  live table = data_table.table(@entries, row => "{row.number}", @columns, default_sort: "-number")
+
+  <header class="row">
+    <h3>"Every tablet"</h3>
+    <button class="ghost end" on.click={ask_to_erase()}>"Erase my progress"</button>
+  </header>
+  <data_table.Table table={@table} label="Every tablet" cards={false}/>
+  if @table.page_count > 1 { <data_table.Footer table={@table}/> }
+  <dialog.ConfirmDialog/>
+}
