@@ -1,4 +1,4 @@
-import test_tabs { css, open_tab, wait }
+import test_tabs { becomes_true, css, open_tab, wait }
 import ./player { look, skim, turn_after }
 
 with test_tabs
@@ -86,4 +86,17 @@ test "two tabs that play at once each have their tablet saved, once" {
 
   first.reload()
   expect first.is_visible("Tablet 3")
+}
+
+test "a finished tablet can be straightened, and the next one isn't" {
+  tab = open_tab("/")
+  first_sign = css("#sign-1-0")
+  skim(tab)
+  expect tab.bounding_box(first_sign).x > 700.0
+  tab.click("Straighten the lines")
+  expect becomes_true(2s, () => tab.bounding_box(first_sign).x < 200.0)
+  tab.click("Next tablet, mirrored")
+  skim(tab)
+  wait(1s)
+  expect tab.bounding_box(first_sign).x > 700.0
 }

@@ -35,6 +35,11 @@
 .signs { display: flex; height: 100%; margin-inline: var(--margin) }
 .returning .signs { justify-content: flex-end }
 
+.signs { transition: scale 700ms ease-in-out }
+.straightened .signs.mirrored { scale: -1 1 }
+.straightened .signs.inverted { scale: -1 -1 }
+.straightened .start { visibility: hidden }
+
 /* Signs spread out to fill their line, so that it ends where the next one starts. */
 .sign { position: relative; flex: 1; min-width: 0; max-width: calc(var(--cell) * 1.5); margin-block: 4px; padding: 0; border-radius: 8px; opacity: 1 }
 .sign :global(svg) { max-width: var(--cell); margin-inline: auto }
@@ -54,7 +59,8 @@
 }
 
 .line .soil { position: absolute; inset: -1px 0 -0.5px; pointer-events: none }
-.headland { flex: 1 0 calc(var(--row) + 8px) }
+.headland { flex: 1 0 calc(var(--row) + 8px); display: grid; place-items: center end; padding-inline: var(--margin) }
+.straighten { color: #f8efdc; font-weight: 600 }
 .open .soil { clip-path: inset(0 0 0 100%); animation: uncover var(--crossing) linear }
 .open.returning .soil { clip-path: inset(0 100% 0 0) }
 

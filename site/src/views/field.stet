@@ -10,17 +10,26 @@ import ./ox { Ox }
 
 // The children are laid over the field.
 pub view Field(children: view()) {
+  var is_straightened = false
+  live is_finished = game.current.phase == :finished
   live lines = game.current.tablet.lines
   live longest = @lines.map(line => line.size).max() else 0
 
   <div class="field" style.--longest={@longest} style.--crossing="{crossing_ms}ms">
     <div class="slab stone">
       <div class="frieze"></div>
-      <div class="lines">
+      <div class="lines" class.straightened={@is_finished and @is_straightened}>
         for line in 0..@lines.size { <Line line={line}/> }
         <Team/>
       </div>
-      <div class="soil headland"></div>
+      <div class="soil headland">
+        if @is_finished {
+          <label class="straighten" on.mount={@is_straightened = false}>
+            <input type="checkbox" role="switch" checked={edit @is_straightened}/>
+            "Straighten the lines"
+          </label>
+        }
+      </div>
     </div>
     children()
   </div>
