@@ -49,8 +49,8 @@ view Page() {
       >
         view label(tab) { {tab.label} }
       </tabs.Tabs>
-      <button on.click={start_pasting()}>
-        <Icon name={icons.clipboard_paste}/>"Your own text"
+      <button aria-label="Your own text" on.click={start_pasting()}>
+        <Icon name={icons.clipboard_paste}/><span class="wide-only">"Your own text"</span>
       </button>
     </header>
     <tabs.Panel id="screens">

@@ -100,3 +100,27 @@ test "a finished tablet can be straightened, and the next one isn't" {
   wait(1s)
   expect tab.bounding_box(first_sign).x > 700.0
 }
+
+test "a small phone has a one-row header, letters to tap, and the ox always in view" {
+  tab = open_tab("/")
+  tab.resize(375, 520)
+  tab.reload()
+  expect tab.bounding_box(css("main > header")).height < 50.0
+  tab.click("Start plowing")
+  for _ in 0..10 {
+    wait(1s)
+    ox = tab.bounding_box("Turn the ox")
+    expect 0.0 <= ox.y and ox.y + ox.height <= 520.0
+    expect tab.bounding_boxes(css(".open .sign")).all(sign => sign.width >= 23.0)
+    tab.press("down")
+  }
+
+  expect not tab.overflows_horizontally(css("html"))
+  tab.click("Progress")
+  expect tab.is_visible("Every tablet") and not tab.overflows_horizontally(css("html"))
+}
+
+test "random clicks and keys don't break the page" {
+  set_time_limit(120s)
+  open_tab("/").run_random_steps(80)
+}

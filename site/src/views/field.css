@@ -25,7 +25,7 @@
 
 .lines, .line { position: relative }
 .line { height: var(--row); border-top: 1px solid #6b4f2a22 }
-.line.open { background: #fffaf088 }
+.line.open { background: #fffaf088; scroll-margin-block: calc(var(--row) + 8px) }
 .lines:has(.open) .line:not(.open) .signs { opacity: 0.55 }
 
 .start { position: absolute; inset: 0 auto 0 0; width: var(--margin); display: grid; place-content: center; opacity: 0.35 }

@@ -40,7 +40,14 @@ view Line(line: Int) {
   live is_open = game.current.is_open(line)
   live is_done = line < game.current.line()
 
+  task keep_in_view {
+    run while @is_open
+
+    Window.scroll_into_view("line-{line}")
+  }
+
   <div
+    id="line-{line}"
     class="line"
     class.open={@is_open}
     class.returning={@direction != :forward}
