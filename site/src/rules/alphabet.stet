@@ -24,7 +24,7 @@ pub table strokes(sign: Char) -> List<Stroke> {
   'G'  => [[(3, -5), (0, -6), (-4, -2), (-4, 2), (0, 6), (4, 4), (4, 1), (1, 1)]]
   'H'  => [[(-3, -6), (-3, 6)], [(3, -6), (3, 6)], [(-3, 0), (3, 0)]]
   'I'  => [[(0, -6), (0, 6)], [(-2, -6), (2, -6)], [(-2, 6), (2, 6)]]
-  'J'  => [[(-1, -6), (3, -6), (3, 3), (0, 6), (-3, 3)]]
+  'J'  => [[(3, -6), (3, 3), (0, 6), (-3, 3), (-3, 1)]]
   'K'  => [[(-3, -6), (-3, 6)], [(3, -6), (-3, 0), (3, 6)]]
   'L'  => [[(-3, -6), (-3, 6), (3, 6)]]
   'M'  => [[(-4, 6), (-4, -6), (0, 2), (4, -6), (4, 6)]]
