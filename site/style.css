@@ -4,7 +4,7 @@
 
 :root {
   --background: light-dark(#faf5ea, #1b1713);
-  --secondary: light-dark(#efe5d0, #332a22);
+  --secondary: light-dark(#f3ead8, #332a22);
   --font-size: 16px;
   --font-heading: "Iowan Old Style", Palatino, Georgia, "Liberation Serif", serif;
 }

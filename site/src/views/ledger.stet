@@ -58,7 +58,7 @@ pub view Ledger() {
     <h3>"Every tablet"</h3>
     <button class="ghost end" on.click={ask_to_erase()}>"Erase my progress"</button>
   </header>
-  <data_table.Table table={@table} label="Every tablet" cards={false}/>
+  <data_table.Table table={@table} label="Every tablet"/>
   if @table.page_count > 1 { <data_table.Footer table={@table}/> }
   <dialog.ConfirmDialog/>
 }
