@@ -58,7 +58,8 @@
     linear-gradient(#3d2717, #6d4a2d 30%, #5c3c24 65%, #3d2717) 0 0 / 100% calc(var(--row) / 2);
 }
 
-.line .soil { position: absolute; inset: -1px 0 -0.5px; pointer-events: none }
+/* The soil takes any click that lands on it, such as the second of a double click on the ox. */
+.line .soil { position: absolute; inset: -1px 0 -0.5px }
 .headland { flex: 1 0 calc(var(--row) + 8px); display: grid; place-items: center end; padding-inline: var(--margin) }
 .straighten { color: #f8efdc; font-weight: 600 }
 .open .soil { clip-path: inset(0 0 0 100%); animation: uncover var(--crossing) linear }
