@@ -21,6 +21,7 @@ pub type Tablet {
 }
   // Each pair is one target in each direction, and no two share one, so the numbers are equal.
   claim every pair in @pairs { pair.fits(@lines) }
+  claim every pair in @pairs { pair.forward.line % 2 == 0 and pair.back.line % 2 == 1 }
   claim are_apart(@pairs)
   claim match_where_possible(@pairs, @lines)
 

@@ -33,7 +33,9 @@ pub fn Pair.overlaps(self, other: Pair) -> Bool { @forward == other.forward or @
 
 pub spec fn are_apart(pairs: [Pair]) -> Bool {
   every later in 0..pairs.size {
-    every earlier in 0..later { not pairs[earlier].overlaps(pairs[later]) }
+    every earlier in 0..later {
+      pairs[earlier].forward != pairs[later].forward and pairs[earlier].back != pairs[later].back
+    }
   }
 }
 
