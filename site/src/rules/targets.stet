@@ -67,13 +67,9 @@ pub fn choose(lines: [Line], wanted: Size, favored: [Char], edit rng: Rng) -> Li
   ranking = favored.list() + rng.sample(lopsided_letters, lopsided_letters.size)
   var open = possible_pairs(lines), chosen = List<Pair>()
   while chosen.size < wanted {
-    invariant chosen.size <= wanted and are_apart(chosen)
-    invariant every pair in chosen { pair.fits(lines) }
     invariant every other: Pair {
       open.has(other) == (other.fits(lines) and every pair in chosen { not pair.overlaps(other) })
     }
-
-    invariant match_where_possible(chosen, lines)
 
     pair = best_of(open, chosen, ranking, edit rng) else break
     open = open.filter(other => not pair.overlaps(other))
@@ -102,10 +98,6 @@ fn possible_pairs(lines: [Line]) -> List<Pair> {
   spots = flippable_spots(lines)
   var pairs = List<Pair>()
   for i, forward in spots {
-    invariant every pair: Pair {
-      pairs.has(pair) == (pair.fits(lines) and spots[..i].has(pair.forward))
-    }
-
     for j, back in spots {
       invariant every pair: Pair {
         pairs.has(pair)

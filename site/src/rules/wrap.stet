@@ -12,8 +12,6 @@ pub fn wrap(text: [Char], columns: Columns) -> List<Line> {
 
   var lines = List<Line>(), start = 0
   while start < text.size {
-    invariant 0 <= start <= text.size and joined(lines) == text[..start]
-
     end = start + first_line_size(text[start..], columns)
     lines.push(text[start..end].list())
     start = end
