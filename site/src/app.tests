@@ -1,15 +1,17 @@
 import test_tabs { becomes_true, css, open_tab, wait }
-import ./player { look, skim, turn_after }
+import ./player { look, open_at, skim, turn_after }
+import ./rules/shapes { Direction }
 
 with test_tabs
 
 test "a made-up tablet draws the same flipped letters in each direction, and each can be found" {
-  tab = open_tab("/")
+  way = each(Direction.mirrored, :inverted)
+  tab = open_at(way)
   expect tab.count(css(".sign")) == 0
   tab.click("Start plowing")
   var forward = List<Char>(), back = List<Char>()
   for line in 0..6 {
-    for seen in look(tab, if line % 2 == 0 { :forward } else { :mirrored }) {
+    for seen in look(tab, if line % 2 == 0 { :forward } else { way }) {
       if not seen.is_flipped { continue }
       tab.click(css(seen.selector))
       if line % 2 == 0 { forward.push(seen.sign) } else { back.push(seen.sign) }

@@ -1,13 +1,31 @@
 // A player for page tests, who knows only what the page draws.
-import test_tabs { BrowserTab, css, wait }
+import json
+import test_tabs { BrowserTab, css, open_blank_tab, wait }
+import ./rules/history { Score }
 import ./rules/shapes { Direction, outline, shape }
+import ./rules/tablet { ReturnWay }
 
 pub data Seen { sign: Char, is_flipped: Bool, selector: Text }
 
-// Recognizes the open line's signs by their strokes, and returns them in reading order.
+pub fn open_after(played: [Score]) -> BrowserTab {
+  tab = open_blank_tab()
+  tab.store(:local, "ox-plows.scores", `{"scores": ` + json.encode(played.list()) + "}")
+  tab.visit("/")
+  tab
+}
+
+// Opens the page for a player whose next tablet's return lines run this way.
+pub fn open_at(way: ReturnWay) -> BrowserTab {
+  open_after(List.filled(if way == :inverted { 3 } else { 0 }, Score.from_lines([], :mirrored)))
+}
+
+// Recognizes the open line's signs by their strokes, and returns them in reading order. That goes
+// by where they lie on the screen, since a style can change it from the document's order.
 pub fn look(tab: BrowserTab, direction: Direction) -> List<Seen> {
-  seen = List.filled_by(tab.count(css(".open .sign")), column => {
-    selector = ".open .sign:nth-child({column + 1})"
+  boxes = tab.bounding_boxes(css(".open .sign"))
+  from_left = List.filled_by(boxes.size, child => child).sorted_by(child => boxes[child].x)
+  seen = from_left.map(child => {
+    selector = ".open .sign:nth-child({child + 1})"
     drawn = tab.attribute(css("{selector} path"), "d") else panic("a sign has no strokes")
     (sign, is_flipped) = recognize(drawn, direction)
     Seen { sign, is_flipped, selector }

@@ -1,5 +1,5 @@
 import test_tabs { BrowserTab, css, open_tab }
-import ./player { look, paste_in }
+import ./player { look, open_after, paste_in }
 import ./rules/tally { Tally }
 
 with test_tabs
@@ -29,9 +29,7 @@ const three_tablets: List<Score> = [
 ]
 
 fn open_progress(played: [Score]) -> BrowserTab {
-  tab = open_tab("/")
-  tab.store(:local, "ox-plows.scores", json.encode(Saved { scores: played.list() }))
-  tab.reload()
+  tab = open_after(played)
   tab.click("Progress")
   tab
 }
