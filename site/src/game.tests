@@ -1,6 +1,5 @@
 import test_tabs { css, open_tab, role, wait }
-import ./player { look, paste_in, skim, turn_after }
-import ./rules/accept { to_text }
+import ./player { open_at, paste_in, read_tablet, skim, turn_after }
 
 with test_tabs
 
@@ -24,18 +23,79 @@ test "the strokes of a pasted text spell its preview exactly, across tablets" {
   var read_back = ""
   for _ in 0..2 {
     expect tab.is_visible("Use made-up sentences")
-    tab.click("Start plowing")
-    for line in 0..tab.count(css(".line")) {
-      seen = look(tab, if line % 2 == 0 { :forward } else { :mirrored })
-      read_back += to_text(seen.map(one => one.sign))
-      turn_after(tab, 1s)
-    }
-
+    read_back += read_tablet(tab, :mirrored)
     tab.click("Next tablet, mirrored")
   }
 
   expect read_back == accepted
   expect not tab.is_visible("Use made-up sentences")
+}
+
+// No two parts of this are alike, so a part that's lost or repeated shows.
+fn furrows(count: Size) -> Text { List.filled_by(count, n => "FURROW {n + 1}").join(", ") }
+
+test "a long text goes on to its end, whichever way each tablet runs and however wide it is" {
+  set_time_limit(120s)
+  tab = open_at(:inverted)
+  paste_in(tab, furrows(42))
+  var read_back = read_tablet(tab, :inverted)
+  tab.click("Next tablet, mirrored")
+  read_back += read_tablet(tab, :mirrored)
+  tab.resize(390, 800)
+  tab.click("Or have it mirrored")
+  expect tab.count(css(".line")) == 10
+  read_back += read_tablet(tab, :mirrored)
+  tab.click("Next tablet, upside down")
+  expect tab.is_visible("Tablet 7, from your own text")
+  read_back += read_tablet(tab, :inverted)
+  expect read_back == furrows(42)
+
+  tab.click("Next tablet, mirrored")
+  expect tab.is_visible("Tablet 8")
+}
+
+test "erasing progress drops the rest of a pasted text" {
+  tab = open_at(:inverted)
+  paste_in(tab, furrows(42))
+  expect tab.is_visible("Tablet 4, from your own text")
+  tab.click("Progress")
+  tab.click("Erase my progress")
+  tab.click("Erase")
+  tab.click("Go to the tablet")
+  expect tab.is_visible("Tablet 1")
+  expect not read_tablet(tab, :mirrored).contains("FURROW")
+}
+
+test "a second text replaces the rest of the first, unless it's refused" {
+  tab = open_tab("/")
+  paste_in(tab, furrows(20))
+  var read_back = read_tablet(tab, :mirrored)
+  if each(true, false) {
+    paste_in(tab, "The ox needs a rest")
+    expect read_tablet(tab, :mirrored) == "THE OX NEEDS A REST"
+  } else {
+    paste_in(tab, "Wait, a mammoth?")
+    tab.click("Cancel")
+    tab.click("Next tablet, mirrored")
+    read_back += read_tablet(tab, :mirrored)
+    expect read_back == furrows(20)
+  }
+
+  tab.click("Next tablet, mirrored")
+  expect tab.is_visible("Tablet 3")
+}
+
+test "a change of text keeps an unfinished tablet's way, and follows on from a finished one's" {
+  tab = open_at(:inverted)
+  skim(tab)
+  tab.click("Or have it upside down")
+  paste_in(tab, furrows(4))
+  expect tab.has_text(css(".signpost"), "upside down")
+  tab.click("Use made-up sentences")
+  expect tab.has_text(css(".signpost"), "upside down")
+  skim(tab)
+  paste_in(tab, furrows(4))
+  expect tab.has_text(css(".signpost"), "in mirror writing")
 }
 
 test "a tablet's figures count each direction's letters, time, finds and false taps" {

@@ -57,6 +57,24 @@ pub fn skim(tab: BrowserTab) {
 
 pub fn paste_in(tab: BrowserTab, text: Str) {
   tab.click("Your own text")
+
+  // The box still has the last text, which a paste would add to.
+  tab.type("Text to carve", "")
   tab.paste("Text to carve", text)
   tab.click("Carve it")
+}
+
+// Starts the tablet that's waiting, and returns what its strokes spell in plowing order.
+pub fn read_tablet(tab: BrowserTab, way: ReturnWay) -> Text {
+  var spelled = ""
+  tab.click("Start plowing")
+  for line in 0..tab.count(css(".line")) {
+    for seen in look(tab, if line % 2 == 0 { :forward } else { way }) {
+      spelled.push_char(seen.sign)
+    }
+
+    turn_after(tab, 1s)
+  }
+
+  spelled
 }
