@@ -1,5 +1,5 @@
 import test_tabs { becomes_true, css, open_tab, wait }
-import ./player { look, open_at, skim, turn_after }
+import ./player { look, open_at, paste_in, skim, turn_after }
 import ./rules/shapes { Direction }
 
 with test_tabs
@@ -54,6 +54,18 @@ test "the open line is buried by Pause, by hiding the tab, and by a minute away"
   expect tab.count(css(".sign")) == 0
   tab.click("Plow on")
   expect look(tab, :forward) == before
+}
+
+test "a tap or a turn starts the minute again" {
+  tab = open_tab("/")
+  paste_in(tab, "A town, a man!")
+  tab.click("Start plowing")
+  wait(50s)
+  tab.click(each("N", "Turn the ox"))
+  wait(59s)
+  expect not tab.is_visible("The ox is resting")
+  wait(2s)
+  expect tab.is_visible("The ox is resting")
 }
 
 test "lines turn upside down after three tablets, even across a reload" {

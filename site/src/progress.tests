@@ -1,5 +1,5 @@
 import test_tabs { BrowserTab, css, open_tab }
-import ./player { look, open_after, paste_in }
+import ./player { look, open_after, paste_in, skim, turn_after }
 import ./rules/tally { Tally }
 
 with test_tabs
@@ -84,6 +84,49 @@ test "a new tablet favors the letter that's missed most" {
   paste_in(tab, "Lazy frogs kept back lazy frogs kept")
   tab.click("Start plowing")
   expect look(tab, :forward).filter(seen => seen.is_flipped).map(seen => seen.sign) == ['Z']
+}
+
+fn misses(letters: Str) -> Score {
+  Score { return_way: :mirrored, forward: lines(50, 10, "", letters), back: lines(50, 10, "", "") }
+}
+
+test "only the last 20 tablets decide which letters are named and favored" {
+  tab = open_progress([misses("ZZZ"), misses("KK")] + List.filled(19, misses("")))
+  expect tab.is_visible("You hardly notice a reversed K")
+
+  // Ten letters can be matched here, so chance alone wouldn't choose the same one each time.
+  for _ in 0..4 {
+    paste_in(tab, "Lazy frogs kept back lazy frogs kept")
+    tab.click("Start plowing")
+    expect look(tab, :forward).filter(seen => seen.is_flipped).map(seen => seen.sign) == ['K']
+  }
+}
+
+test "made-up tablets favor a letter that's hardly noticed too" {
+  set_time_limit(120s)
+  tab = open_after([misses("EEEEEE")])
+  for _ in 0..5 {
+    skim(tab)
+    expect tab.count(css(".sign[aria-label='E, missed']")) == 2
+    tab.press("enter")
+  }
+}
+
+test "a tablet that's played is saved once, under its own way and with its own figures" {
+  tab = open_after(three_tablets + [three_tablets[0]])
+
+  // The lines have 9 and 6 letters and digits, and only the two Ns can be flipped.
+  paste_in(tab, "12 town, 350 to a man!")
+  tab.click("Start plowing")
+  for letter in ["N", "T", "W"] { tab.click(letter) }
+  turn_after(tab, 3s)
+  turn_after(tab, 9s)
+  tab.press("down")
+  tab.reload()
+  tab.click("Progress")
+  expect tab.texts(css("tbody tr:first-child > *")).join(" | ")
+    == "5 | Upside down | 180 | 40 | 1 | 1 | 2"
+  expect tab.texts(css(".misses .figure")) == ["1 of 11", "7 of 8", "2 of 3"]
 }
 
 test "the table lists every tablet, newest first" {

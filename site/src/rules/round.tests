@@ -24,6 +24,13 @@ test "each line has its own time, finds, misses and false taps" {
   expect not round.turn(9000)
 }
 
+test "letters and digits count as read, and spaces and punctuation don't" {
+  var round = Round(carved("A 0-9: Z(4.5)?"))
+  round.resume(0)
+  for now in [1000, 2000] { _ = round.turn(now) }
+  expect round.tallies().sum(line => Int(line.letters)) == 6
+}
+
 test "pauses aren't timed, however often each button is pressed" {
   var round = started()
   round.resume(1500)
