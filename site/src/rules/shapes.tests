@@ -45,3 +45,28 @@ test "a flipped letter is more than a groove's width from every sign, itself inc
       == (letter, [])
   }
 }
+
+test "no sign can be taken for another" {
+  for i, sign in signs {
+    drawn = shape(sign, :forward, false)
+    expect (sign, signs[..i].filter(other => gap(drawn, shape(other, :forward, false)) < 0.9))
+      == (sign, [])
+  }
+}
+
+// A letter that was drawn backward would be backward on every line, and its targets would look
+// right. Each of these points is on the printed letter, and not on its mirror image.
+test "each letter that can be flipped faces as it does in print" {
+  stem_on_the_left = "BDEFKLPR".char_list().map(letter => (letter, (-3.0, 5.0)))
+  others = [
+    ('C', (-4.0, 0.0)), ('G', (-4.0, -1.0)), ('J', (3.0, -5.0)), ('N', (-1.5, -3.0)),
+    ('Q', (4.0, 7.0)), ('S', (-3.0, -2.0)), ('Z', (2.0, -3.0)),
+  ]
+  telltales = stem_on_the_left + others.list()
+  expect telltales.map(((letter, _)) => letter).sorted() == lopsided_letters
+  for (letter, point) in telltales {
+    upright = farthest([point], ink(shape(letter, :forward, false)))
+    flipped = farthest([point], ink(shape(letter, :forward, true)))
+    expect (letter, upright < flipped) == (letter, true)
+  }
+}

@@ -1,0 +1,59 @@
+// These go by where things lie on the screen, which a style can change without touching the markup.
+import test_tabs { BoundingBox, BrowserTab, becomes_true, css, wait }
+import ../player { open_at, paste_in, skim, turn_after }
+import ../rules/shapes { Direction }
+
+with test_tabs
+
+// This makes two lines, each with a comma and a D. No other letter here can be flipped.
+const two_lines = "Aim at a mad, timid ox, Tom"
+
+fn middle(box: BoundingBox) -> (F64, F64) { (box.x + box.width / 2.0, box.y + box.height / 2.0) }
+
+// Where a sign's ink lies in its cell. In print a D leans right, and a comma hangs low on the left.
+fn lean(tab: BrowserTab, line: Int, label: Str) -> Text {
+  sign = "#line-{line} [aria-label^='{label}']"
+  (x, y) = middle(tab.bounding_box(css("{sign} path")))
+  (cell_x, cell_y) = middle(tab.bounding_box(css("{sign} svg")))
+  height = if y > cell_y + 0.5 { "low " } else if y < cell_y - 0.5 { "high " } else { "" }
+  side = if x > cell_x + 0.5 { "right" } else if x < cell_x - 0.5 { "left" } else { "center" }
+  "{height}{side}"
+}
+
+test "a target faces against its line on the screen, and turns round once it's found" {
+  (way, comma) = each((Direction.mirrored, "low right"), (Direction.inverted, "high right"))
+  tab = open_at(way)
+  paste_in(tab, two_lines)
+  tab.click("Start plowing")
+  expect lean(tab, 0, ",") == "low left" and lean(tab, 0, "D") == "left"
+  tab.click("D")
+  expect becomes_true(2s, () => lean(tab, 0, "D") == "right")
+
+  turn_after(tab, 1s)
+  expect lean(tab, 1, ",") == comma and lean(tab, 1, "D") == "right"
+  tab.click("D")
+  expect becomes_true(2s, () => lean(tab, 1, "D") == "left")
+
+  turn_after(tab, 1s)
+  tab.click("Straighten the lines")
+  expect becomes_true(2s, () => lean(tab, 1, ",") == "low left" and lean(tab, 1, "D") == "right")
+}
+
+test "nothing but its strokes gives a target away" {
+  tab = open_at(:mirrored)
+  paste_in(tab, two_lines)
+  tab.click("Start plowing")
+  wait(1s)
+  expect tab.is_enabled("D")
+  expect tab.attribute("D", "class") == tab.attribute("T", "class")
+}
+
+test "lines run down the stone, and start from the left and the right by turns" {
+  tab = open_at(each(Direction.mirrored, :inverted))
+  paste_in(tab, "Without a town a youth may wait a month to aim at a mammoth, or a moth, or an ox")
+  skim(tab)
+  stone = tab.bounding_box(css(".lines"))
+  starts = [0, 1, 2, 3].map(line => middle(tab.bounding_box(css("#sign-{line}-0"))))
+  expect starts.map(((x, _)) => ((x - stone.x) / stone.width * 5.0).floor()) == [0.0, 4.0, 0.0, 4.0]
+  for line in 1..4 { expect starts[line].1 > starts[line - 1].1 + 40.0 }
+}
