@@ -4,6 +4,8 @@ import ./shapes { Direction, lopsided_letters }
 import ./targets { Line, Pair, Spot, are_apart, leave_no_room, match_where_possible, runs_forward }
 import ./wrap { Columns, joined, wrap }
 
+part proofs/tablet
+
 const signs_per_pair = 30
 
 // A short text is set in narrow lines so that it has a return line, but no narrower than this.
@@ -36,11 +38,21 @@ pub fn Tablet.carve(
   claim joined(result.lines) + text == old text
   claim (old text).is_empty() or text.size < (old text).size
   claim result.pairs.size > 0 or leave_no_room([], result.lines)
+  claim result.return_way == return_way
+  claim result.lines.size <= slab.rows + 1
+  claim every line in result.lines { 1 <= line.size <= slab.columns }
+
+  // There's something to find whenever both directions have a letter that can be flipped.
+  claim if result.can_flip_a_letter(true) and result.can_flip_a_letter(false) {
+    result.pairs.size > 0
+  }
 
   lines = take_lines(edit text, slab)
   wanted = max(1, lines.sum(line => line.size) / signs_per_pair)
   pairs = targets.choose(lines, wanted, favored, edit rng)
-  Tablet { lines, pairs, return_way }
+  tablet = Tablet { lines, pairs, return_way }
+  proof flippable_letters_make_room(tablet)
+  tablet
 }
 
 fn take_lines(edit text: List<Char>, slab: Slab) -> List<Line> {
@@ -56,12 +68,16 @@ fn take_lines(edit text: List<Char>, slab: Slab) -> List<Line> {
 }
 
 pub fn Tablet.direction(self, line: Int) -> Direction {
+  claim result == if line % 2 == 0 { Direction.forward } else { @return_way }
+
   if runs_forward(line) { :forward } else { @return_way }
 }
 
 pub fn Tablet.is_target(self, spot: Spot) -> Bool {
   // Nobody is ever asked to find a flip that can't be seen.
   claim if result { spot.is_on(@lines) and lopsided_letters.has(spot.sign) }
+  claim result
+    == (@pairs.map(pair => pair.forward).has(spot) or @pairs.map(pair => pair.back).has(spot))
 
   @pairs.any(pair => pair.forward == spot or pair.back == spot)
 }
@@ -69,15 +85,78 @@ pub fn Tablet.is_target(self, spot: Spot) -> Bool {
 // A line's signs as they lie on the stone, from left to right.
 pub fn Tablet.row(self, line: Int) -> List<Spot> {
   require 0 <= line < @lines.size
-  claim every spot in result { spot.line == line and spot.is_on(@lines) }
+  claim never panics
+  claim every spot: Spot {
+    result.has(spot) == (spot.line == line and spot.is_on(@lines))
+  }
+
+  claim result.all_distinct(spot => spot)
 
   // The first line is read from the left, the second from the right, and so on.
   spec signs = result.map(spot => spot.sign)
   claim @lines[line] == if line % 2 == 0 { signs } else { signs.reversed() }
 
   size = @lines[line].size
-  List.filled_by(size, column => {
+  spots = List.filled_by(size, column => {
     index = if @direction(line) == :forward { column } else { size - 1 - column }
     Spot { line, index, sign: @lines[line][index] }
   })
+
+  prove every spot: Spot {
+    if spot.line == line and spot.is_on(@lines) {
+      spots[if line % 2 == 0 { spot.index } else { size - 1 - spot.index }] == spot
+    }
+  }
+
+  spots
+}
+
+// The signs that are drawn on the forward lines above `end`, or else on the return lines.
+pub spec fn Tablet.signs_above(self, end: Int, is_forward: Bool) -> [Spot] {
+  if not 0 < end <= @lines.size { return [] }
+  line = end - 1
+  @signs_above(line, is_forward) + if (line % 2 == 0) == is_forward { @row(line) } else { [] }
+}
+
+pub spec fn Tablet.signs(self, is_forward: Bool) -> [Spot] { @signs_above(@lines.size, is_forward) }
+
+pub spec fn Tablet.targets(self, is_forward: Bool) -> [Spot] {
+  @signs(is_forward).filter(spot => @is_target(spot))
+}
+
+pub spec fn Tablet.can_flip_a_letter(self, is_forward: Bool) -> Bool {
+  any spot in @signs(is_forward) { lopsided_letters.has(spot.sign) }
+}
+
+pub spec fn uses(spots: [Spot], letter: Char) -> Int { spots.count(spot => spot.sign == letter) }
+
+// The next two rules count what the page draws and scores, which is `row` and `is_target`.
+pub proof fn directions_get_equal_numbers(tablet: Tablet) {
+  claim tablet.targets(true).size == tablet.pairs.size
+  claim tablet.targets(false).size == tablet.pairs.size
+
+  targets_are_the_pairs(tablet)
+}
+
+// Either both directions have the same letters as targets, or every match in the text is used.
+pub proof fn letters_match_where_the_text_allows(tablet: Tablet) {
+  spec (forward, back) = (tablet.targets(true), tablet.targets(false))
+  claim (every letter: Char { uses(forward, letter) == uses(back, letter) })
+    or every letter in lopsided_letters {
+      min(uses(forward, letter), uses(back, letter))
+        == min(uses(tablet.signs(true), letter), uses(tablet.signs(false), letter))
+    }
+
+  if every pair in tablet.pairs { pair.is_matched() } {
+    prove every letter: Char { uses(forward, letter) == uses(back, letter) } by {
+      letter_is_even(tablet, letter)
+    }
+  } else {
+    prove every letter in lopsided_letters {
+      min(uses(forward, letter), uses(back, letter))
+        == min(uses(tablet.signs(true), letter), uses(tablet.signs(false), letter))
+    } by {
+      letter_is_used_up(tablet, letter)
+    }
+  }
 }

@@ -1,6 +1,8 @@
 import ./accept { to_text }
 import ./helpers { carved }
 
+const flippable = "BCDEFGJKLNPQRSZ".char_list()
+
 fn rows(tablet: Tablet) -> List<Text> {
   List.filled_by(tablet.lines.size, line => to_text(tablet.row(line).map(spot => spot.sign)))
 }
@@ -32,11 +34,18 @@ fn check_targets(tablet: Tablet) {
   forward_targets = forward.filter(spot => tablet.is_target(spot))
   back_targets = back.filter(spot => tablet.is_target(spot))
   expect forward_targets.size == back_targets.size
+
+  // There's a pair for every 30 signs, as far as the letters go.
+  room = min(
+    forward.count(spot => flippable.has(spot.sign)),
+    back.count(spot => flippable.has(spot.sign)),
+  )
+  expect back_targets.size == min(room, max(1, (forward.size + back.size) / 30))
   expect matches(forward_targets, back_targets) == min(back_targets.size, matches(forward, back))
 }
 
 fn matches(a: [Spot], b: [Spot]) -> Int {
-  "BCDEFGJKLNPQRSZ".char_list().sum(letter => {
+  flippable.sum(letter => {
     min(a.count(spot => spot.sign == letter), b.count(spot => spot.sign == letter))
   })
 }

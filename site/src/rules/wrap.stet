@@ -9,6 +9,7 @@ pub spec fn joined(lines: [Line]) -> [Char] { lines.flat_map(line => line) }
 pub fn wrap(text: [Char], columns: Columns) -> List<Line> {
   claim joined(result) == text
   claim every line in result { 1 <= line.size <= columns }
+  claim terminates
 
   var lines = List<Line>(), start = 0
   while start < text.size {
