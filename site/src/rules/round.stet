@@ -22,9 +22,42 @@ pub type Round {
 }
   claim @finished_ms.size <= @tablet.lines.size
   claim (@phase == :finished) == (@finished_ms.size == @tablet.lines.size)
+  claim every spot in @taps { spot.line <= @finished_ms.size }
+  // Nothing changes the tablet, or the time or marks of a line that's finished.
+  claim every method { identical(@tablet, old @tablet) }
+  claim every method { @finished_ms.starts_with(old @finished_ms) }
+  claim every method {
+    every spot: Spot {
+      if spot.line < (old self).line() { @mark(spot) == (old self).mark(spot) }
+    }
+  }
+
+// What a line's clock would show at the time `now`, if nothing were pressed until then.
+pub spec fn Round.clock(self, line: Int, now: Int) -> Int {
+  if 0 <= line < @finished_ms.size { return @finished_ms[line] }
+  if line != @finished_ms.size { return 0 }
+  if @phase is :reading(since) { @banked_ms + now - since } else { @banked_ms }
+}
+
+// Every clock starts at 0, and no button makes one jump. So with this, a line's time is exactly the
+// time for which it was open.
+pub proof fn only_the_open_line_is_timed(round: Round, line: Int, from: Int, to: Int) {
+  claim round.clock(line, to) - round.clock(line, from)
+    == if round.is_open(line) { to - from } else { 0 }
+}
+
+spec fn no_clock_jumps(before: Round, after: Round, now: Int) -> Bool {
+  every line: Int { after.clock(line, now) == before.clock(line, now) }
+}
 
 pub fn Round.new(take tablet: Tablet) -> Round {
   require not tablet.lines.is_empty()
+  claim identical(result.tablet, tablet) and result.phase == :ready and result.line() == 0
+  claim every line: Int {
+    every now: Int { result.clock(line, now) == 0 }
+  }
+
+  claim result.taps.is_empty()
 
   Round { tablet }
 }
@@ -32,13 +65,29 @@ pub fn Round.new(take tablet: Tablet) -> Round {
 // The line that the player has got to, which is also the number of lines finished.
 pub fn Round.line(self) -> Int { @finished_ms.size }
 
-pub fn Round.is_open(self, line: Int) -> Bool { @phase is :reading(_) and line == @line() }
+pub fn Round.is_open(self, line: Int) -> Bool {
+  claim if @phase is :ready | :paused | :finished {
+    not result
+  } else {
+    result == (line == @finished_ms.size)
+  }
+
+  @phase is :reading(_) and line == @line()
+}
 
 pub fn Round.resume(edit self, now: Int) {
+  claim old @phase == :finished or @is_open((old self).line())
+  claim no_clock_jumps(old self, self, now) and @taps == old @taps
+  claim if old @phase is :reading(_) | :finished { identical(self, old self) }
+
   if @phase is :ready | :paused { @phase = :reading(now) }
 }
 
 pub fn Round.pause(edit self, now: Int) {
+  claim if old @phase is :reading(_) { @phase == :paused } else { identical(self, old self) }
+  claim no_clock_jumps(old self, self, now) and @taps == old @taps
+  claim @line() == (old self).line()
+
   :reading(since) = @phase else return
   @banked_ms += now - since
   @phase = :paused
@@ -48,6 +97,11 @@ pub fn Round.tap(edit self, spot: Spot) {
   // A line's score can't be changed before it's opened, while its clock is stopped, or afterward.
   claim if not (old self).is_open(spot.line) { identical(self, old self) }
   claim every other: Spot { other == spot or @mark(other) == (old self).mark(other) }
+  claim if (old self).is_open(spot.line) {
+    @mark(spot) == if @tablet.is_target(spot) { Mark.found } else { Mark.mistaken }
+  }
+
+  claim identical(self, Round { ..old self, taps: @taps })
 
   if @is_open(spot.line) { @taps.push_unique(spot) }
 }
@@ -55,6 +109,13 @@ pub fn Round.tap(edit self, spot: Spot) {
 // Closes the open line and opens the next. Returns true if this turn finished the tablet.
 pub fn Round.turn(edit self, now: Int) -> Bool {
   claim result == (@phase == :finished and old @phase != :finished)
+  claim if old @phase is :reading(since) and now - since >= crossing_ms {
+    @line() == (old self).line() + 1 and (@phase == :finished or @is_open(@line()))
+  } else {
+    identical(self, old self)
+  }
+
+  claim no_clock_jumps(old self, self, now) and @taps == old @taps
 
   :reading(since) = @phase else return false
   if now - since < crossing_ms { return false }
@@ -65,6 +126,13 @@ pub fn Round.turn(edit self, now: Int) -> Bool {
 }
 
 pub fn Round.mark(self, spot: Spot) -> Mark {
+  spec is_target = @tablet.is_target(spot)
+  claim (result == :found) == (is_target and @taps.has(spot))
+  claim (result == :mistaken) == (not is_target and @taps.has(spot))
+
+  // A target isn't given away while it can still be found.
+  claim (result == :missed) == (is_target and not @taps.has(spot) and spot.line < @finished_ms.size)
+
   match (@tablet.is_target(spot), @taps.has(spot)) {
     (true, true) => :found
     (false, true) => :mistaken
