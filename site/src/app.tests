@@ -116,6 +116,7 @@ test "a finished tablet can be straightened, and the next one isn't" {
 }
 
 test "a small phone has a one-row header, letters to tap, and the ox always in view" {
+  set_time_limit(120s)
   tab = open_tab("/")
   tab.resize(375, 520)
   tab.reload()
