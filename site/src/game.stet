@@ -1,7 +1,7 @@
 // The tablet in play, and what the player can do with it.
 import random
 import ./progress
-import ./rules/history { Score }
+import ./rules/history
 import ./rules/round { Round }
 import ./rules/sentences
 import ./rules/tablet { ReturnWay, Slab, Tablet }
@@ -68,10 +68,6 @@ pub fn start_over() {
   next_tablet(history.next_way([]))
 }
 
-pub fn score() -> Score {
-  Score.from_lines(@current.tallies(), @current.tablet.return_way)
-}
-
 pub fn resume() { @current.resume(now()) }
 
 pub fn pause() { @current.pause(now()) }
@@ -79,7 +75,7 @@ pub fn pause() { @current.pause(now()) }
 pub fn tap(spot: Spot) { @current.tap(spot) }
 
 pub fn turn() {
-  if @current.turn(now()) { progress.add(score()) }
+  if @current.turn(now()) { progress.add(@current.score()) }
 }
 
 task pause_when_hidden {

@@ -1,8 +1,12 @@
 // The reading of one tablet. Only one line is open at a time, which is how each direction gets a
 // clock of its own. Every `now` is in milliseconds, on a clock that never goes back.
-import ./tablet { Tablet }
+import ./alphabet { is_letter }
+import ./history { Score, every_other }
+import ./tablet { Tablet, directions_get_equal_numbers }
 import ./tally { Tally }
 import ./targets { Spot }
+
+part proofs/round
 
 // The time that the ox takes to cross a line. It can't be turned sooner, so a double click doesn't
 // skip a line.
@@ -141,10 +145,66 @@ pub fn Round.mark(self, spot: Spot) -> Mark {
   }
 }
 
+pub spec fn Round.found_among(self, signs: [Spot]) -> [Char] {
+  signs.filter(spot => @tablet.is_target(spot) and @taps.has(spot)).map(spot => spot.sign)
+}
+
+pub spec fn Round.missed_among(self, signs: [Spot]) -> [Char] {
+  signs.filter(spot => @tablet.is_target(spot) and not @taps.has(spot)).map(spot => spot.sign)
+}
+
+// Whether a tally counts these signs and no others.
+pub spec fn Round.is_counted(self, tally: Tally, signs: [Spot]) -> Bool {
+  tally.found == @found_among(signs)
+    and tally.missed == @missed_among(signs)
+    and tally.false_taps == signs.count(spot => @taps.has(spot) and not @tablet.is_target(spot))
+    and tally.letters == signs.count(spot => is_letter(spot.sign) or spot.sign.is_digit())
+}
+
+// The time that the forward lines above `end` took, or else the return lines.
+pub spec fn Round.time_above(self, end: Int, is_forward: Bool) -> Int {
+  if not 0 < end <= @finished_ms.size { return 0 }
+  line = end - 1
+  @time_above(line, is_forward) + if (line % 2 == 0) == is_forward { @finished_ms[line] } else { 0 }
+}
+
+// The finished lines, added up by their direction.
+pub fn Round.score(self) -> Score {
+  spec done = @finished_ms.size
+  claim result.return_way == @tablet.return_way
+  claim @is_counted(result.forward, @tablet.signs_above(done, true))
+  claim @is_counted(result.back, @tablet.signs_above(done, false))
+  claim result.forward.ms == @time_above(done, true) and result.back.ms == @time_above(done, false)
+
+  // Finds and misses add up to the targets, so the charts compare the same number each way.
+  claim if @phase == :finished {
+    result.forward.targets() == @tablet.pairs.size and result.back.targets() == @tablet.pairs.size
+  }
+
+  tallies = @tallies()
+  proof lines_add_up(self, tallies, true)
+  proof lines_add_up(self, tallies, false)
+  proof each_target_is_found_or_missed(self, true)
+  proof each_target_is_found_or_missed(self, false)
+  Score.from_lines(tallies, @tablet.return_way)
+}
+
 // One for each line that's finished.
-pub fn Round.tallies(self) -> List<Tally> { List.filled_by(@line(), line => @tally_of(line)) }
+pub fn Round.tallies(self) -> List<Tally> {
+  claim result.size == @finished_ms.size
+  claim every line, tally in result {
+    tally.ms == @finished_ms[line] and @is_counted(tally, @tablet.row(line))
+  }
+
+  List.filled_by(@line(), line => @tally_of(line))
+}
 
 fn Round.tally_of(self, line: Int) -> Tally {
+  require 0 <= line < @finished_ms.size
+  claim result.ms == @finished_ms[line] and @is_counted(result, @tablet.row(line))
+
+  proof marks_sort_the_signs(self, line)
+  proof row_has_the_lines_letters(@tablet, line)
   Tally {
     letters: @tablet.lines[line].count(sign => sign is 'A'..='Z' | '0'..='9'),
     ms: @finished_ms[line],

@@ -12,6 +12,14 @@ pub data Tally {
 
 pub Tally is Json
 
+pub spec fn is_total(whole: Tally, parts: [Tally]) -> Bool {
+  whole.letters == parts.sum(part => Int(part.letters))
+    and whole.ms == parts.sum(part => Int(part.ms))
+    and whole.found == parts.flat_map(part => part.found)
+    and whole.missed == parts.flat_map(part => part.missed)
+    and whole.false_taps == parts.sum(part => Int(part.false_taps))
+}
+
 pub fn total(tallies: [Tally]) -> Tally {
   Tally {
     letters: tallies.sum(tally => Int(tally.letters)),

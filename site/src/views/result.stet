@@ -6,7 +6,7 @@ import ../rules/tally { total }
 import ./figures { Comparison }
 
 pub view Result() {
-  live score = game.score()
+  live score = game.current.score()
   live all = total([@score.forward, @score.back])
   live next_way = history.next_way(progress.scores)
   live to_go = tablets_before_inverted - progress.scores.size

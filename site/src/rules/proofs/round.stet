@@ -1,0 +1,51 @@
+part of round
+
+proof fn lines_add_up(round: Round, tallies: [Tally], is_forward: Bool) {
+  require tallies.size <= round.finished_ms.size
+  require every line, tally in tallies {
+    tally.ms == round.finished_ms[line] and round.is_counted(tally, round.tablet.row(line))
+  }
+
+  spec (parts, signs) =
+    (every_other(tallies, is_forward), round.tablet.signs_above(tallies.size, is_forward))
+  claim parts.sum(tally => Int(tally.ms)) == round.time_above(tallies.size, is_forward)
+  claim parts.flat_map(tally => tally.found) == round.found_among(signs)
+  claim parts.flat_map(tally => tally.missed) == round.missed_among(signs)
+  claim parts.sum(tally => Int(tally.false_taps))
+    == signs.count(spot => round.taps.has(spot) and not round.tablet.is_target(spot))
+  claim parts.sum(tally => Int(tally.letters))
+    == signs.count(spot => is_letter(spot.sign) or spot.sign.is_digit())
+
+  if tallies.size > 0 { lines_add_up(round, tallies[..tallies.size - 1], is_forward) }
+}
+
+proof fn each_target_is_found_or_missed(round: Round, is_forward: Bool) {
+  spec signs = round.tablet.signs(is_forward)
+  claim round.found_among(signs).size + round.missed_among(signs).size == round.tablet.pairs.size
+
+  directions_get_equal_numbers(round.tablet)
+  targets_split(round, signs)
+}
+
+proof fn targets_split(round: Round, signs: [Spot]) {
+  claim round.found_among(signs).size + round.missed_among(signs).size
+    == signs.count(spot => round.tablet.is_target(spot))
+}
+
+proof fn marks_sort_the_signs(round: Round, line: Int) {
+  require 0 <= line < round.finished_ms.size
+
+  spec (tablet, row) = (round.tablet, round.tablet.row(line))
+  claim row.filter(spot => round.mark(spot) == :found)
+    == row.filter(spot => tablet.is_target(spot) and round.taps.has(spot))
+  claim row.filter(spot => round.mark(spot) == :missed)
+    == row.filter(spot => tablet.is_target(spot) and not round.taps.has(spot))
+  claim row.filter(spot => round.mark(spot) == :mistaken)
+    == row.filter(spot => round.taps.has(spot) and not tablet.is_target(spot))
+}
+
+proof fn row_has_the_lines_letters(tablet: Tablet, line: Int) {
+  require 0 <= line < tablet.lines.size
+  claim tablet.lines[line].count(sign => is_letter(sign) or sign.is_digit())
+    == tablet.row(line).count(spot => is_letter(spot.sign) or spot.sign.is_digit())
+}
