@@ -21,3 +21,23 @@ test "accepted text is accepted again unchanged" (text: Text) {
   expect accept(to_text(once)) == Accepted { signs: once, left_out: [] }
   expect not to_text(once).contains("  ")
 }
+
+test "each ASCII character is kept, made a capital, stood in for, or named" {
+  character = Char(u8(each(0..128)))
+  result = accept("a{character}b")
+  (middle, is_named) = match character {
+    'a'..='z' | 'A'..='Z' | '0'..='9' => ("{character}".upper_ascii(), false)
+    '.' | ',' | ':' | ';' | '!' | '?' | '\'' | '"' | '-' | '/' | '(' | ')' => ("{character}", false)
+    '[' => ("(", false)
+    ']' => (")", false)
+    '&' => (" AND ", false)
+    ' ' | '\t'..='\r' => (" ", false)
+    else => (" ", true)
+  }
+
+  expect to_text(result.signs) == "A{middle}B"
+  expect result.left_out.join("") == if is_named { "{character}" } else { "" }
+}
+
+expect accepted("‘a’ ‚bʼ “c” „d «e» ‐‑–—−") == `'A' 'B' "C" "D "E" -----`
+expect accepted("æ œ ø ł đ ð þ ß ı İ") == "AE OE O L D D TH SS I I"
