@@ -113,6 +113,7 @@ fn stand_in(part: Char) -> Text {
     'Ł' => "L"
     'Đ' | 'Ð' => "D"
     'Þ' => "TH"
+    'ẞ' => "SS"
     else => "{part}"
   }
 }

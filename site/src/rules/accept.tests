@@ -41,3 +41,4 @@ test "each ASCII character is kept, made a capital, stood in for, or named" {
 
 expect accepted("‘a’ ‚bʼ “c” „d «e» ‐‑–—−") == `'A' 'B' "C" "D "E" -----`
 expect accepted("æ œ ø ł đ ð þ ß ı İ") == "AE OE O L D D TH SS I I"
+expect accepted("GROẞE Straße") == "GROSSE STRASSE"
