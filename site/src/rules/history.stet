@@ -5,6 +5,8 @@ import ./tablet { ReturnWay }
 import ./tally { Tally, is_total, percent, total }
 import ./targets { runs_forward }
 
+part proofs/history
+
 // The charts cover only the latest tablets, so that a player can outgrow a bad start.
 pub const charted_tablets = 20
 
@@ -39,11 +41,19 @@ pub fn Score.from_lines(lines: [Tally], return_way: ReturnWay) -> Score {
 
 // This is empty if the tablet had no line that ran that way.
 pub fn Score.going(self, direction: Direction) -> Tally {
+  claim result == match direction {
+    :forward => @forward
+    :mirrored => if @return_way == :mirrored { @back } else { Tally {} }
+    :inverted => if @return_way == :inverted { @back } else { Tally {} }
+  }
+
   if direction == :forward { return @forward }
   if direction == @return_way { @back } else { Tally {} }
 }
 
 pub fn going(scores: [Score], direction: Direction) -> Tally {
+  claim is_total(result, scores.map(score => score.going(direction)))
+
   total(scores.map(score => score.going(direction)))
 }
 
@@ -53,6 +63,12 @@ pub fn directions(scores: [Score]) -> List<Direction> {
 
 // Upside-down tablets take turns with mirrored ones, so that both speeds go on being measured.
 pub fn next_way(scores: [Score]) -> ReturnWay {
+  claim if scores.size < 3 {
+    result == :mirrored
+  } else {
+    result != scores[scores.size - 1].return_way
+  }
+
   if scores.size < tablets_before_inverted { return :mirrored }
   other_way(scores[scores.size - 1].return_way)
 }
@@ -62,22 +78,66 @@ pub fn other_way(way: ReturnWay) -> ReturnWay {
 }
 
 // How a letter has fared as a target, in all directions together.
-pub data LetterScore { key letter: Char, targets: Int, missed: Int }
+pub data LetterScore { key letter: Char, targets: Size, missed: Size }
 
 // One miss could be chance.
 pub fn LetterScore.is_blind_spot(self) -> Bool { @missed >= 2 and @missed * 2 >= @targets }
 
+pub spec fn times_found(scores: [Score], letter: Char) -> Int {
+  scores.sum(
+    score => score.forward.found.count(sign => sign == letter)
+      + score.back.found.count(sign => sign == letter)
+  )
+}
+
+pub spec fn times_missed(scores: [Score], letter: Char) -> Int {
+  scores.sum(
+    score => score.forward.missed.count(sign => sign == letter)
+      + score.back.missed.count(sign => sign == letter)
+  )
+}
+
+pub spec fn LetterScore.is_true_of(self, scores: [Score]) -> Bool {
+  @missed == times_missed(scores, @letter) and @targets == @missed + times_found(scores, @letter)
+}
+
 // Every letter that can be a target, with the most often missed first and the untried last.
 pub fn letter_scores(scores: [Score]) -> List<LetterScore> {
-  all = total(scores.flat_map(score => [score.forward, score.back]))
+  claim is_permutation(result.map(score => score.letter), lopsided_letters)
+  claim every score in result { score.is_true_of(scores) }
+
+  all = all_lines(scores)
   letters = lopsided_letters.map(letter => {
     missed = all.missed.count(sign => sign == letter)
     LetterScore { letter, missed, targets: missed + all.found.count(sign => sign == letter) }
   })
 
+  prove every score in letters { score.is_true_of(scores) }
+  prove letters.map(score => score.letter) == lopsided_letters
   letters.sorted_by(score => (-(percent(score.missed, score.targets) else -1), -score.missed))
 }
 
+fn all_lines(scores: [Score]) -> Tally {
+  claim every letter: Char {
+    result.missed.count(sign => sign == letter) == times_missed(scores, letter)
+      and result.found.count(sign => sign == letter) == times_found(scores, letter)
+  } by {
+    letter_adds_up(scores, letter)
+  }
+
+  total(scores.flat_map(score => [score.forward, score.back]))
+}
+
 pub fn blind_spots(scores: [Score]) -> List<Char> {
+  // A letter is named just if it's been missed twice or more, and no less often than it's been
+  // found.
+  claim every letter: Char {
+    result.has(letter)
+      == (lopsided_letters.has(letter)
+        and times_missed(scores, letter) >= max(2, times_found(scores, letter)))
+  } by {
+    is_named(scores, letter_scores(scores), lopsided_letters, letter)
+  }
+
   letter_scores(scores).filter(score => score.is_blind_spot()).map(score => score.letter)
 }

@@ -32,12 +32,27 @@ pub fn total(tallies: [Tally]) -> Tally {
 
 pub fn Tally.targets(self) -> Int { @found.size + @missed.size }
 
+// Whether no whole number is closer to `top / bottom`.
+pub spec fn is_nearest(number: Int, top: Int, bottom: Int) -> Bool {
+  2 * (number * bottom - top).abs() <= bottom
+}
+
 // In letters a minute, or none if nothing was read.
 pub fn Tally.speed(self) -> Int? {
+  claim (result is none) == (@letters == 0 or @ms == 0)
+  claim if result is some(speed) { is_nearest(speed, @letters * 60_000, @ms) }
+
   if @letters == 0 { none } else { rounded_ratio(@letters * 60_000, @ms) }
 }
 
-pub fn Tally.percent_missed(self) -> Int? { percent(@missed.size, @targets()) }
+pub fn Tally.percent_missed(self) -> Int? {
+  claim (result is none) == (@found.is_empty() and @missed.is_empty())
+  claim if result is some(rate) {
+    is_nearest(rate, @missed.size * 100, @found.size + @missed.size)
+  }
+
+  percent(@missed.size, @targets())
+}
 
 // This speed, as a percentage of the other's.
 pub fn Tally.pace_against(self, other: Tally) -> Int? { percent(try @speed(), try other.speed()) }
