@@ -8,6 +8,9 @@ import ./views/own_text { OwnText }
 import ./views/play { Play }
 import ./views/report { Report }
 
+// What's saved changes only when a tablet is finished, or the player starts over.
+claim never uses Storage.set except [game.turn, game.start_over]
+
 table Screen | label: Str {
   tablet     | "Tablet"
   progress   | "Progress"

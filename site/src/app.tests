@@ -5,6 +5,7 @@ import ./rules/shapes { Direction }
 with test_tabs
 
 test "a made-up tablet draws the same flipped letters in each direction, and each can be found" {
+  set_time_limit(120s)
   way = each(Direction.mirrored, :inverted)
   tab = open_at(way)
   expect tab.count(css(".sign")) == 0

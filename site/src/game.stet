@@ -6,6 +6,7 @@ import ./rules/round { Round }
 import ./rules/sentences
 import ./rules/tablet { ReturnWay, Slab, Tablet }
 import ./rules/targets { Spot }
+import ./rules/wrap { joined }
 
 const idle_limit = 1m
 
@@ -35,6 +36,14 @@ fn made_up_round(way: ReturnWay) -> Round {
 
 // Goes on with the player's own text if there's any left.
 pub fn next_tablet(way: ReturnWay) {
+  claim @current.tablet.return_way == way
+  claim @is_own_text == not (old @uncarved).is_empty()
+  claim if @is_own_text {
+    joined(@current.tablet.lines) + @uncarved == old @uncarved
+  } else {
+    @uncarved.is_empty()
+  }
+
   @is_own_text = not @uncarved.is_empty()
   var text = @uncarved
   @current = if @is_own_text { Round(carve(edit text, way)) } else { made_up_round(way) }
@@ -43,6 +52,12 @@ pub fn next_tablet(way: ReturnWay) {
 
 // Returns false, and keeps the tablet in play, if the text's first tablet would have no targets.
 pub fn use_own_text(take text: List<Char>) -> Bool {
+  claim if result {
+    joined(@current.tablet.lines) + @uncarved == old text and @current.tablet.pairs.size > 0
+  } else {
+    identical(@current, old @current) and @uncarved == old @uncarved
+  }
+
   way = if @current.phase == :finished {
     history.next_way(progress.scores)
   } else {
@@ -58,11 +73,15 @@ pub fn use_own_text(take text: List<Char>) -> Bool {
 }
 
 pub fn drop_own_text() {
+  claim @uncarved.is_empty() and not @is_own_text
+
   @uncarved.clear()
   next_tablet(@current.tablet.return_way)
 }
 
 pub fn start_over() {
+  claim @uncarved.is_empty() and not @is_own_text
+
   progress.erase()
   @uncarved.clear()
   next_tablet(history.next_way([]))

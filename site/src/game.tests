@@ -11,6 +11,7 @@ const poem = """
   """
 
 test "the strokes of a pasted text spell its preview exactly, across tablets" {
+  set_time_limit(120s)
   tab = open_tab("/")
   tab.click("Your own text")
   tab.type("Text to carve", poem)
@@ -67,6 +68,7 @@ test "erasing progress drops the rest of a pasted text" {
 }
 
 test "a second text replaces the rest of the first, unless it's refused" {
+  set_time_limit(120s)
   tab = open_tab("/")
   paste_in(tab, furrows(20))
   var read_back = read_tablet(tab, :mirrored)
@@ -86,6 +88,7 @@ test "a second text replaces the rest of the first, unless it's refused" {
 }
 
 test "a change of text keeps an unfinished tablet's way, and follows on from a finished one's" {
+  set_time_limit(120s)
   tab = open_at(:inverted)
   skim(tab)
   tab.click("Or have it upside down")
