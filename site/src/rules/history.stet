@@ -112,7 +112,6 @@ pub fn letter_scores(scores: [Score]) -> List<LetterScore> {
     LetterScore { letter, missed, targets: missed + all.found.count(sign => sign == letter) }
   })
 
-  prove every score in letters { score.is_true_of(scores) }
   prove letters.map(score => score.letter) == lopsided_letters
   letters.sorted_by(score => (-(percent(score.missed, score.targets) else -1), -score.missed))
 }

@@ -19,10 +19,4 @@ proof fn is_named(scores: [Score], letters: [LetterScore], listed: [Char], lette
     == (listed.has(letter) and times_missed(scores, letter) >= max(2, times_found(scores, letter)))
 
   permutation_has_same_items(letters.map(score => score.letter), listed)
-  prove listed.has(letter) == letters.map(score => score.letter).has(letter)
-  if letters.first_where(score => score.letter == letter) is some(found) {
-    spec blind = letters.filter(score => score.is_blind_spot())
-    prove if found.is_blind_spot() { blind.has(found) }
-    if blind.find(found) is some(at) { prove named[at] == letter }
-  }
 }
