@@ -57,6 +57,38 @@ test "the open line is buried by Pause, by hiding the tab, and by a minute away"
   expect look(tab, :forward) == before
 }
 
+test "a later line is buried too, and the time away isn't counted" {
+  tab = open_tab("/")
+  paste_in(tab, "A town, a man!")
+  tab.click("Start plowing")
+  turn_after(tab, 1s)
+  wait(4s)
+  match each("hide", "progress", "paste") {
+    "hide" => {
+      tab.hide()
+      wait(30s)
+      tab.show()
+    }
+    "progress" => {
+      tab.click("Progress")
+      wait(30s)
+      tab.click("Tablet")
+    }
+    else => {
+      tab.click("Your own text")
+      wait(30s)
+      tab.click("Cancel")
+    }
+  }
+
+  expect tab.count(css("#line-0 .sign")) == 8 and tab.count(css("#line-1 .sign")) == 0
+  tab.click("Plow on")
+  turn_after(tab, 6s)
+
+  // That's 4 letters in 10 seconds.
+  expect tab.texts(css(".speeds .mirrored .figure")) == ["24"]
+}
+
 test "a tap or a turn starts the minute again" {
   tab = open_tab("/")
   paste_in(tab, "A town, a man!")

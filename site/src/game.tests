@@ -116,6 +116,7 @@ test "a tablet's figures count each direction's letters, time, finds and false t
   tab.click("Plow on")
   turn_after(tab, 7s)
   expect tab.texts(css(".line-speeds .figure")) == ["180", "64"]
+  expect tab.texts(css(".line-speeds .mirrored .label")) == ["Line 2 ←"]
   expect tab.is_visible("N, found")
     and tab.is_visible("N, missed")
     and tab.is_visible("Y, false tap")
@@ -151,7 +152,11 @@ test "a text with nothing to find is refused, and the tablet in play is kept" {
 test "a whole chapter can be pasted, and given up" {
   set_time_limit(120s)
   tab = open_tab("/")
-  paste_in(tab, "The quick brown ox jumps over the lazy dog. ".repeat(2000))
+  tab.click("Your own text")
+  tab.paste("Text to carve", "The quick brown ox jumps over the lazy dog. ".repeat(2000))
+  whole = List.filled(2000, "THE QUICK BROWN OX JUMPS OVER THE LAZY DOG.").join(" ")
+  expect tab.texts(css(".accepted")) == [whole]
+  tab.click("Carve it")
   tab.click("Use made-up sentences")
   skim(tab)
   tab.click("Next tablet, mirrored")

@@ -19,13 +19,13 @@ pub fn open_at(way: ReturnWay) -> BrowserTab {
   open_after(List.filled(if way == :inverted { 3 } else { 0 }, Score.from_lines([], :mirrored)))
 }
 
-// Recognizes the open line's signs by their strokes, and returns them in reading order. That goes
-// by where they lie on the screen, since a style can change it from the document's order.
-pub fn look(tab: BrowserTab, direction: Direction) -> List<Seen> {
-  boxes = tab.bounding_boxes(css(".open .sign"))
+// Recognizes a line's signs by their strokes, and returns them in reading order. That goes by where
+// they lie on the screen, since a style can change it from the document's order.
+pub fn look(tab: BrowserTab, direction: Direction, signs: Str = ".open .sign") -> List<Seen> {
+  boxes = tab.bounding_boxes(css(signs))
   from_left = List.filled_by(boxes.size, child => child).sorted_by(child => boxes[child].x)
   seen = from_left.map(child => {
-    selector = ".open .sign:nth-child({child + 1})"
+    selector = "{signs}:nth-child({child + 1})"
     drawn = tab.attribute(css("{selector} path"), "d") else panic("a sign has no strokes")
     (sign, is_flipped) = recognize(drawn, direction)
     Seen { sign, is_flipped, selector }

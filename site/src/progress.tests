@@ -54,11 +54,26 @@ test "the mirrored line joins the mirrored tablets, and skips the one between" {
   expect tab.count(css(".series.forward circle")) == 3
 }
 
+test "the scale has room for a return line that's faster than any forward one" {
+  swift = Score {
+    return_way: :inverted,
+    forward: lines(10, 10, "", ""),
+    back: lines(25, 10, "", ""),
+  }
+
+  tab = open_progress([swift])
+  expect tab.texts(css(".trend .speed")).last() == "200"
+  expect tab.attribute(css(".series.inverted circle"), "cy") == "25.0%"
+  expect tab.attribute(css(".speeds .forward rect"), "width") == "40"
+}
+
 test "old tablets drop out of the charts" {
   tab = open_progress(three_tablets + List.filled(19, three_tablets[2]))
   expect tab.is_visible("The charts cover your last 20 tablets.")
   expect tab.texts(css(".speeds .figure")) == ["360", "200"]
   expect tab.texts(css(".trend .tablet")).last() == "22"
+  expect tab.count(css(".series.forward circle")) == 20
+  expect tab.is_visible("Your mirror reading has gone from 100 to 200 letters a minute")
   expect tab.is_visible("You hardly notice a reversed N")
 }
 
@@ -77,6 +92,13 @@ test "the letters that slip past are named, worst first" {
     == ["missed 3 of 4", "missed 2 of 4", "missed 1 of 4", "missed 0 of 2", "not met"]
   expect tab.attribute(css(".letters li:nth-child(3) .stone"), "aria-label") == "E"
   expect tab.count(css(".letters .blind")) == 2
+
+  worst = ".letters li:first-child"
+  drawn = [1, 2].filter_map(n => tab.attribute(css("{worst} span:nth-child({n}) path"), "d"))
+  expect drawn == ["M-4 -6L4 -6L-4 6L4 6", "M4 -6L-4 -6L4 6L-4 6"]
+  (gauge, filled) =
+    (tab.bounding_box(css("{worst} .gauge")), tab.bounding_box(css("{worst} .gauge div")))
+  expect (filled.width / gauge.width * 100.0).round() == 75.0
 }
 
 test "a new tablet favors the letter that's missed most" {
@@ -121,6 +143,7 @@ test "a tablet that's played is saved once, under its own way and with its own f
   for letter in ["N", "T", "W"] { tab.click(letter) }
   turn_after(tab, 3s)
   turn_after(tab, 9s)
+  expect tab.is_visible("Upside down, you read at 22% of your forward speed.")
   tab.press("down")
   tab.reload()
   tab.click("Progress")

@@ -1,5 +1,5 @@
 // These go by where things lie on the screen, which a style can change without touching the markup.
-import test_tabs { BoundingBox, BrowserTab, becomes_true, css, wait }
+import test_tabs { BoundingBox, BrowserTab, becomes_true, css }
 import ../player { open_at, paste_in, skim, turn_after }
 import ../rules/shapes { Direction }
 
@@ -39,12 +39,11 @@ test "a target faces against its line on the screen, and turns round once it's f
   expect becomes_true(2s, () => lean(tab, 1, ",") == "low left" and lean(tab, 1, "D") == "right")
 }
 
-test "nothing but its strokes gives a target away" {
+test "any letter can be tapped, and a target isn't styled apart from the rest" {
   tab = open_at(:mirrored)
   paste_in(tab, two_lines)
   tab.click("Start plowing")
-  wait(1s)
-  expect tab.is_enabled("D")
+  expect tab.is_enabled("D") and tab.is_enabled("T") and tab.is_disabled(",")
   expect tab.attribute("D", "class") == tab.attribute("T", "class")
 }
 

@@ -1,0 +1,19 @@
+import test_tabs { css }
+import ../player { look, open_at }
+import ../rules/accept { to_text }
+import ../rules/shapes { Direction }
+
+test "the sample runs as the tablet will, and rings the one flipped letter of each line"
+    with test_tabs {
+  way = each(Direction.mirrored, :inverted)
+  tab = open_at(way)
+  for (number, direction, text) in [
+    (1, Direction.forward, "THE OX PLOWS"),
+    (2, way, "THEN RETURNS"),
+  ] {
+    seen = look(tab, direction, signs: ".sample .inscription:nth-child({number}) > span")
+    expect to_text(seen.map(one => one.sign)) == text
+    expect seen.count(one => one.is_flipped) == 1
+    expect seen.all(one => one.is_flipped == (tab.count(css("{one.selector}.missed")) == 1))
+  }
+}
