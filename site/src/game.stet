@@ -12,7 +12,7 @@ const idle_limit = 1m
 
 pub var current = made_up_round(history.next_way(progress.scores))
 pub var is_own_text = false
-var uncarved = List<Char>()
+pub var uncarved = List<Char>()
 
 // A phone gets shorter lines, so that each letter is wide enough to tap.
 fn slab() -> Slab {

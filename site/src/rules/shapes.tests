@@ -70,3 +70,22 @@ test "each letter that can be flipped faces as it does in print" {
     expect (letter, upright < flipped) == (letter, true)
   }
 }
+
+fn scan_line(sign: Char, y: Int) -> Text {
+  points = ink(shape(sign, :forward, false))
+  is_inked = List.filled_by(9, x => farthest([(F64(x - 4), F64(y))], points) < 0.55)
+  is_inked.map(is_on => if is_on { "#" } else { " " }).join("")
+}
+
+// A few signs side by side, each under its name.
+fn sketch(row: [Char]) -> Text {
+  var lines: List<Text> = [row.map(sign => "    {sign}    ").join("  ")]
+  for y in -7..=7 { lines.push(row.map(sign => scan_line(sign, y)).join("  ")) }
+  lines.map(line => line.trim_end() + "\n").join("")
+}
+
+// The page tests know a sign by the alphabet's own strokes, so they'd miss an M that's drawn as a
+// W. Only a person can see that, so look at the picture whenever you change it.
+const picture: Str = embed "alphabet.txt"
+
+expect signs.chunks(9).map(sketch).join("") == picture

@@ -2,18 +2,28 @@
 import widgets/dialog
 import ../game
 import ../rules/accept { Accepted, accept, to_text }
+import ../rules/wrap { joined }
 
 const most_named = 16
 
 // The draft outlasts the dialog, so a stray click outside it loses nothing.
 var draft = ""
+live accepted = accept(@draft)
+
+fn carve_draft() -> Bool {
+  // All of the accepted text is on the new tablet, or waiting for a later one.
+  claim if result {
+    joined(game.current.tablet.lines) + game.uncarved == accept(@draft).signs
+  }
+
+  game.use_own_text(@accepted.signs)
+}
 
 pub view OwnText(on.close, on.carve) {
   var is_refused = false
-  live accepted = accept(@draft)
 
   fn carve() {
-    if game.use_own_text(@accepted.signs) { on.carve() } else { @is_refused = true }
+    if carve_draft() { on.carve() } else { @is_refused = true }
   }
 
   <dialog.Dialog aria-label="Carve your own text" on.close={on.close()}>
