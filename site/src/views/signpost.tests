@@ -1,6 +1,7 @@
 import test_tabs { css }
 import ../player { look, open_at }
 import ../rules/accept { to_text }
+import ../rules/alphabet { is_flippable }
 import ../rules/shapes { Direction }
 
 test "the sample runs as the tablet will, and rings the one flipped letter of each line"
@@ -13,7 +14,7 @@ test "the sample runs as the tablet will, and rings the one flipped letter of ea
   ] {
     seen = look(tab, direction, signs: ".sample .inscription:nth-child({number}) > span")
     expect to_text(seen.map(one => one.sign)) == text
-    expect seen.count(one => one.is_flipped) == 1
+    expect seen.filter(one => one.is_flipped).map(one => is_flippable(one.sign)) == [true]
     expect seen.all(one => one.is_flipped == (tab.count(css("{one.selector}.missed")) == 1))
   }
 }
