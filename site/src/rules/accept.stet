@@ -67,6 +67,9 @@ pub fn accept(text: Str) -> Accepted {
     } else {
       left_out.add(character)
       add(edit signs, ' ')
+
+      // The proof is several times quicker with this step.
+      prove signs == closed_up(spelled(characters[..at]) + [' '])
     }
   }
 
