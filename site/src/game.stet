@@ -52,6 +52,7 @@ pub fn next_tablet(way: ReturnWay) {
 
 // Returns false, and keeps the tablet in play, if the text's first tablet would have no targets.
 pub fn use_own_text(take text: List<Char>) -> Bool {
+  claim last Tablet.carve returned first and result == (first.pairs.size > 0)
   claim if result {
     joined(@current.tablet.lines) + @uncarved == old text and @current.tablet.pairs.size > 0
   } else {
