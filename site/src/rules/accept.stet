@@ -18,6 +18,8 @@ spec fn spelled(characters: [Str]) -> [Char] {
 spec fn closed_up(signs: [Char]) -> [Char] {
   claim result.filter(sign => sign != ' ') == signs.filter(sign => sign != ' ')
   claim ((result.last() else ' ') == ' ') == ((signs.last() else ' ') == ' ')
+  claim result.first() != ' '
+  claim every i in 1..result.size { result[i] != ' ' or result[i - 1] != ' ' }
 
   last = signs.last() else return []
   before = signs[..signs.size - 1]
