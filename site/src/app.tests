@@ -89,6 +89,17 @@ test "a later line is buried too, and the time away isn't counted" {
   expect tab.texts(css(".speeds .mirrored .figure")) == ["24"]
 }
 
+test "walking away from an open line doesn't slow its direction" {
+  tab = open_tab("/")
+  paste_in(tab, "A town, a man!")
+  tab.click("Start plowing")
+  wait(5m)
+  tab.click("Plow on")
+  turn_after(tab, 5s)
+  turn_after(tab, 8s)
+  expect tab.texts(css(".verdict p")) == ["Mirrored, you read at 50% of your forward speed."]
+}
+
 test "a tap or a turn starts the minute again" {
   tab = open_tab("/")
   paste_in(tab, "A town, a man!")
