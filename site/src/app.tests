@@ -1,4 +1,4 @@
-import test_tabs { becomes_true, css, open_tab, wait }
+import test_tabs { BrowserTab, becomes_true, css, open_tab, wait }
 import ./player { look, open_at, paste_in, skim, turn_after }
 import ./rules/shapes { Direction }
 
@@ -98,6 +98,35 @@ test "walking away from an open line doesn't slow its direction" {
   turn_after(tab, 5s)
   turn_after(tab, 8s)
   expect tab.texts(css(".verdict p")) == ["Mirrored, you read at 50% of your forward speed."]
+}
+
+test "a line is timed up to the last thing that the player did, whatever it was" {
+  set_time_limit(120s)
+  (left_line, last_act) = (each(0, 1), each("open", "tap", "arrow", "resume"))
+  tab = open_tab("/")
+  paste_in(tab, "A town, a man!")
+  tab.click("Start plowing")
+  for line in 0..2 {
+    if line == left_line and last_act == "open" { walk_away(tab) }
+    wait(4s)
+    match last_act {
+      "tap" => tab.click(css("#sign-{line}-0"))
+      "arrow" => tab.press("right")
+      "resume" => for button in ["Pause", "Plow on"] { tab.click(button) }
+      else => {}
+    }
+
+    if line == left_line and last_act != "open" { walk_away(tab) }
+    turn_after(tab, 6s)
+  }
+
+  // The lines have 5 and 4 letters, and each was read for 10 seconds.
+  expect tab.texts(css(".speeds .figure")) == ["30", "24"]
+}
+
+fn walk_away(tab: BrowserTab) {
+  wait(90s)
+  tab.click("Plow on")
 }
 
 test "a tap or a turn starts the minute again" {
