@@ -1,5 +1,6 @@
 // The tablet in play, and what the player can do with it.
 import random
+import ./keys
 import ./progress
 import ./rules/history
 import ./rules/round { Round }
@@ -105,10 +106,12 @@ task pause_when_hidden {
   }
 }
 
-// Otherwise one trip to the kitchen would swamp every real time in the charts.
+// The pause dates from when the player was last seen. Otherwise one trip to the kitchen would swamp
+// every real time in the charts.
 task pause_when_idle {
-  restart on @current
+  restart on @current, keys.focused
 
+  last_seen = now()
   await sleep(idle_limit)
-  pause()
+  @current.pause(last_seen)
 }

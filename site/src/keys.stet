@@ -15,7 +15,7 @@ pub const commands: List<Command<Key>> = [
 ]
 
 var listener = shortcuts.Listener()
-var focused: Spot? = none
+pub var focused: Spot? = none
 
 pub fn note_focus(spot: Spot) { @focused = spot }
 
