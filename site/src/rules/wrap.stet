@@ -11,6 +11,9 @@ pub fn wrap(text: [Char], columns: Columns) -> List<Line> {
   claim every line in result { 1 <= line.size <= columns }
   claim terminates
 
+  // Nobody is timed on a blank line. The last can be one only if the text ends in a space.
+  claim columns == 1 or every i in 0..result.size - 1 { result[i] != [' '] }
+
   var lines = List<Line>(), start = 0
   while start < text.size {
     end = start + first_line_size(text[start..], columns)
