@@ -16,6 +16,10 @@ pub fn wrap(text: [Char], columns: Columns) -> List<Line> {
 
   var lines = List<Line>(), start = 0
   while start < text.size {
+    invariant columns == 1 or every i, line in lines {
+      line != [' '] or (i == lines.size - 1 and start == text.size)
+    }
+
     end = start + first_line_size(text[start..], columns)
     lines.push(text[start..end].list())
     start = end
@@ -27,5 +31,7 @@ pub fn wrap(text: [Char], columns: Columns) -> List<Line> {
 fn first_line_size(text: [Char], columns: Columns) -> Int {
   if text.size <= columns { return text.size }
   space = text[..columns].find_last(' ') else return columns
-  space + 1
+
+  // A line starts with a space if the word before it filled a line.
+  if space == 0 { columns } else { space + 1 }
 }
