@@ -56,3 +56,10 @@ test "lines run down the stone, and start from the left and the right by turns" 
   expect starts.map(((x, _)) => ((x - stone.x) / stone.width * 5.0).floor()) == [0.0, 4.0, 0.0, 4.0]
   for line in 1..4 { expect starts[line].1 > starts[line - 1].1 + 40.0 }
 }
+
+test "the ox doesn't stand on the switch under a tablet of three lines" {
+  tab = open_at(:mirrored)
+  paste_in(tab, "Without a town a youth may wait a month to aim at a mammoth")
+  skim(tab)
+  expect not tab.bounding_box("Turn the ox").overlaps(tab.bounding_box(css(".straighten")))
+}
