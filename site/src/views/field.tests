@@ -1,5 +1,5 @@
 // These go by where things lie on the screen, which a style can change without touching the markup.
-import test_tabs { BoundingBox, BrowserTab, becomes_true, css }
+import test_tabs { BoundingBox, BrowserTab, becomes_true, css, wait }
 import ../player { open_at, paste_in, skim, turn_after }
 import ../rules/shapes { Direction }
 
@@ -57,9 +57,20 @@ test "lines run down the stone, and start from the left and the right by turns" 
   for line in 1..4 { expect starts[line].1 > starts[line - 1].1 + 40.0 }
 }
 
-test "the ox doesn't stand on the switch under a tablet of three lines" {
+test "the ox never waits on a letter or the switch, however many lines there are" {
+  set_time_limit(120s)
+  (width, columns) = each((320, 14), (1280, 24))
+  lines = each(2..=5)
   tab = open_at(:mirrored)
-  paste_in(tab, "Without a town a youth may wait a month to aim at a mammoth")
-  skim(tab)
-  expect not tab.bounding_box("Turn the ox").overlaps(tab.bounding_box(css(".straighten")))
+  tab.resize(width, 800)
+  paste_in(tab, "N".repeat(columns * (lines - 1) + 1))
+  tab.click("Start plowing")
+  for _ in 0..=lines {
+    wait(1s)
+    ox = tab.bounding_box("Turn the ox")
+    expect not tab.bounding_boxes(css(".sign, .straighten")).any(box => box.overlaps(ox))
+    tab.press("down")
+  }
+
+  expect tab.is_visible("Straighten the lines")
 }
