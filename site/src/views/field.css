@@ -61,6 +61,9 @@
 /* The soil takes any click that lands on it, such as the second of a double click on the ox. */
 .line .soil { position: absolute; inset: -1px 0 -0.5px }
 .headland { flex: 1 0 calc(var(--row) + 8px); display: grid; place-items: center end; padding-inline: var(--margin) }
+
+/* The switch keeps to the side where the ox doesn't stop. */
+.headland.returning { justify-items: start }
 .straighten { color: #f8efdc; font-weight: 600 }
 .open .soil { clip-path: inset(0 0 0 100%); animation: uncover var(--crossing) linear }
 .open.returning .soil { clip-path: inset(0 100% 0 0) }

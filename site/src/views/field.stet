@@ -22,7 +22,7 @@ pub view Field(children: view()) {
         for line in 0..@lines.size { <Line line={line}/> }
         <Team/>
       </div>
-      <div class="soil headland">
+      <div class="soil headland" class.returning={not runs_forward(@lines.size)}>
         if @is_finished {
           <label class="straighten" on.mount={@is_straightened = false}>
             <input type="checkbox" role="switch" checked={edit @is_straightened}/>
