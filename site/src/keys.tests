@@ -1,5 +1,5 @@
 import test_tabs { css, open_tab, wait }
-import ./player { look }
+import ./player { look, paste_in }
 
 with test_tabs
 
@@ -31,4 +31,18 @@ test "a held key turns the ox once, and a paused ox doesn't turn" {
   tab.press("down")
   expect tab.is_visible("Line 2 of 6") and tab.is_visible("Mirrored, from the right")
   expect tab.is_focused("Plow on")
+}
+
+test "the arrows start afresh on a tablet that begins like the last" {
+  tab = open_tab("/")
+  for text in ["The first text is here", "The second text is here"] {
+    paste_in(tab, text)
+    tab.press("enter")
+    for _ in 0..3 { tab.press("right") }
+    expect tab.is_focused(css("#sign-0-2"))
+
+    // A pause is no reason to start afresh.
+    for key in ["p", "enter", "left"] { tab.press(key) }
+    expect tab.is_focused(css("#sign-0-1"))
+  }
 }
