@@ -1,5 +1,5 @@
 import test_tabs { css, open_tab, wait }
-import ./player { look, paste_in }
+import ./player { look, paste_in, turn_after }
 
 with test_tabs
 
@@ -44,5 +44,20 @@ test "the arrows start afresh on a tablet that begins like the last" {
     // A pause is no reason to start afresh.
     for key in ["p", "enter", "left"] { tab.press(key) }
     expect tab.is_focused(css("#sign-0-1"))
+  }
+}
+
+test "each line's first arrow goes to its first letter, wherever the keys have been" {
+  set_time_limit(120s)
+  tab = open_tab("/")
+
+  // The same tablet is given up, and later begun by keyboard, on each of its lines.
+  (left_on, begun_on) = (each(0, 1), each(0, 1))
+  for line in [left_on, begun_on] {
+    paste_in(tab, "The first text is here")
+    tab.press("enter")
+    if line == 1 { turn_after(tab, 1s) }
+    tab.press(if line == 0 { "right" } else { "left" })
+    expect tab.is_focused(css("#sign-{line}-0"))
   }
 }
