@@ -19,6 +19,13 @@ pub var focused: Spot? = none
 
 pub fn note_focus(spot: Spot) { @focused = spot }
 
+// A new tablet may have the same sign in the same place.
+task forget_focus {
+  run while game.current.phase == :ready
+
+  @focused = none
+}
+
 pub fn press(event: KeyEvent) {
   if game.current.phase is not :reading(_) { return }
   key = @listener.press(event, commands) else return
