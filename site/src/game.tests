@@ -162,3 +162,11 @@ test "a whole chapter can be pasted, and given up" {
   tab.click("Next tablet, mirrored")
   expect not tab.is_visible("Use made-up sentences")
 }
+
+test "a second text that's pasted isn't joined to the first" {
+  tab = open_tab("/")
+  paste_in(tab, "The first text is here")
+  tab.click("Your own text")
+  tab.paste("Text to carve", "And here is the second")
+  expect tab.texts(css(".accepted")) == ["AND HERE IS THE SECOND"]
+}
