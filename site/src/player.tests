@@ -57,9 +57,6 @@ pub fn skim(tab: BrowserTab) {
 
 pub fn paste_in(tab: BrowserTab, text: Str) {
   tab.click("Your own text")
-
-  // The box still has the last text, which a paste would add to.
-  tab.type("Text to carve", "")
   tab.paste("Text to carve", text)
   tab.click("Carve it")
 }

@@ -13,8 +13,11 @@ live accepted = accept(@draft)
 fn carve_draft() -> Bool {
   // All of the accepted text is on the new tablet, or waiting for a later one.
   claim if result {
-    joined(game.current.tablet.lines) + game.uncarved == accept(@draft).signs
+    joined(game.current.tablet.lines) + game.uncarved == accept(old @draft).signs
   }
+
+  // No text is carved again with the next, and one that's refused is left to be mended.
+  claim if result { @draft.is_empty() } else { @draft == old @draft }
 
   game.use_own_text(@accepted.signs)
 }
