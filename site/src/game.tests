@@ -170,3 +170,13 @@ test "a second text that's pasted isn't joined to the first" {
   tab.paste("Text to carve", "And here is the second")
   expect tab.texts(css(".accepted")) == ["AND HERE IS THE SECOND"]
 }
+
+test "a text that was carved and given up can be brought back as it was typed" {
+  tab = open_tab("/")
+  paste_in(tab, "The first text is here")
+  tab.click("Use made-up sentences")
+  tab.click("Your own text")
+  tab.click("Bring back the last text")
+  expect tab.value("Text to carve") == "The first text is here" and tab.is_focused("Text to carve")
+  expect not tab.is_visible("Bring back the last text")
+}

@@ -10,6 +10,9 @@ const most_named = 16
 var draft = ""
 live accepted = accept(@draft)
 
+// The box is emptied for the next text, so this is the way back to one that was typed there.
+var last_carved = ""
+
 fn carve_draft() -> Bool {
   // All of the accepted text is on the new tablet, or waiting for a later one.
   claim if result {
@@ -19,7 +22,10 @@ fn carve_draft() -> Bool {
   // No text is carved again with the next, and one that's refused is left to be mended.
   claim if result { @draft.is_empty() } else { @draft == old @draft }
 
-  game.use_own_text(@accepted.signs)
+  if not game.use_own_text(@accepted.signs) { return false }
+  @last_carved = @draft
+  @draft = ""
+  true
 }
 
 pub view OwnText(on.close, on.carve) {
@@ -29,18 +35,29 @@ pub view OwnText(on.close, on.carve) {
     if carve_draft() { on.carve() } else { @is_refused = true }
   }
 
+  fn bring_back() {
+    @draft = @last_carved
+    Window.focus("draft")
+  }
+
   <dialog.Dialog aria-label="Carve your own text" on.close={on.close()}>
     <form on.submit={carve()}>
       <h2>"Carve your own text"</h2>
       <label>
         "Text to carve"
         <textarea
+          id="draft"
           autofocus
           placeholder="Paste a sentence, a poem or a chapter."
           value={edit @draft}
           on.input={@is_refused = false}
         ></textarea>
       </label>
+      if @draft.is_empty() and not @last_carved.is_empty() {
+        <button type="button" class="link" on.click={bring_back()}>
+          "Bring back the last text"
+        </button>
+      }
       <Preview accepted={@accepted}/>
       if @is_refused {
         <p class="alert danger" role="alert">
