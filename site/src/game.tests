@@ -1,5 +1,5 @@
 import test_tabs { css, open_tab, role, wait }
-import ./player { open_at, paste_in, read_tablet, skim, turn_after }
+import ./player { furrows, open_at, paste_in, read_tablet, skim, turn_after }
 
 with test_tabs
 
@@ -31,9 +31,6 @@ test "the strokes of a pasted text spell its preview exactly, across tablets" {
   expect read_back == accepted
   expect not tab.is_visible("Use made-up sentences")
 }
-
-// No two parts of this are alike, so a part that's lost or repeated shows.
-fn furrows(count: Size) -> Text { List.filled_by(count, n => "FURROW {n + 1}").join(", ") }
 
 test "a long text goes on to its end, whichever way each tablet runs and however wide it is" {
   set_time_limit(120s)

@@ -55,6 +55,9 @@ pub fn skim(tab: BrowserTab) {
   while tab.count(css(".line.open")) > 0 { turn_after(tab, 1s) }
 }
 
+// No two parts of this are alike, so a part that's lost or repeated shows.
+pub fn furrows(count: Size) -> Text { List.filled_by(count, n => "FURROW {n + 1}").join(", ") }
+
 pub fn paste_in(tab: BrowserTab, text: Str) {
   tab.click("Your own text")
   tab.paste("Text to carve", text)

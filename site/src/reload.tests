@@ -1,5 +1,5 @@
 import test_tabs { open_tab }
-import ./player { paste_in, read_tablet }
+import ./player { furrows, paste_in, read_tablet, skim, turn_after }
 
 with test_tabs
 
@@ -8,4 +8,58 @@ test "a pasted text is still there after a reload" {
   paste_in(tab, "The ox needs a rest")
   tab.reload()
   expect read_tablet(tab, :mirrored) == "THE OX NEEDS A REST"
+}
+
+test "finished tablets spell a text once and whole, whenever the page is reloaded" {
+  set_time_limit(120s)
+  moment = each("typed", "carved", "begun", "finished", "next")
+  tab = open_tab("/")
+  tab.click("Your own text")
+  tab.paste("Text to carve", furrows(17))
+  if moment == "typed" {
+    tab.reload()
+    tab.click("Your own text")
+    expect tab.value("Text to carve") == furrows(17)
+  }
+
+  tab.click("Carve it")
+  if moment == "begun" {
+    tab.click("Start plowing")
+    turn_after(tab, 1s)
+  }
+
+  if moment is "carved" | "begun" { tab.reload() }
+  var read_back = read_tablet(tab, :mirrored)
+  if moment != "finished" { tab.click("Next tablet, mirrored") }
+  if moment is "finished" | "next" { tab.reload() }
+  expect tab.is_visible("Tablet 2, from your own text")
+  read_back += read_tablet(tab, :mirrored)
+  expect read_back == furrows(17)
+}
+
+test "a reload doesn't bring back a text that's done with" {
+  tab = open_tab("/")
+  skim(tab)
+  paste_in(tab, "The ox needs a rest")
+  tab.reload()
+  expect tab.is_visible("Use made-up sentences")
+  match each("read", "given up", "erased") {
+    "read" => skim(tab)
+    "given up" => tab.click("Use made-up sentences")
+    else => for button in ["Progress", "Erase my progress", "Erase"] { tab.click(button) }
+  }
+
+  tab.reload()
+  expect not tab.is_visible("Use made-up sentences")
+  tab.click("Your own text")
+  expect tab.value("Text to carve") == ""
+}
+
+test "two tabs each keep their own text" {
+  (first, second) = (open_tab("/"), open_tab("/"))
+  paste_in(first, "The first text is here")
+  paste_in(second, "And here is the second")
+  for tab in [first, second, first] { tab.reload() }
+  expect read_tablet(first, :mirrored) == "THE FIRST TEXT IS HERE"
+  expect read_tablet(second, :mirrored) == "AND HERE IS THE SECOND"
 }
