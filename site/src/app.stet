@@ -1,15 +1,25 @@
 import icons { Icon }
 import widgets/tabs
 import widgets/tooltips
+import ./bookmark
 import ./game
 import ./keys
+import ./progress
 import ./views/glyph { Inscription }
 import ./views/own_text { OwnText }
 import ./views/play { Play }
 import ./views/report { Report }
 
-// What's saved changes only when a tablet is finished, or the player starts over.
-claim never uses Storage.set except [game.turn, game.start_over]
+// Saved progress changes only when a tablet is finished, or the player starts over.
+claim never uses Storage.set except [
+  progress.add,
+  progress.erase,
+  bookmark.keep_draft,
+  bookmark.keep_unread,
+]
+
+claim never uses progress.add except [game.turn]
+claim never uses progress.erase except [game.start_over]
 
 table Screen | label: Str {
   tablet     | "Tablet"

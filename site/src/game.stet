@@ -1,7 +1,9 @@
 // The tablet in play, and what the player can do with it.
 import random
+import ./bookmark
 import ./keys
 import ./progress
+import ./rules/accept { to_text }
 import ./rules/history
 import ./rules/round { Round }
 import ./rules/sentences
@@ -13,7 +15,14 @@ const idle_limit = 1m
 
 pub var current = made_up_round(history.next_way(progress.scores))
 pub var is_own_text = false
-pub var uncarved = List<Char>()
+pub var uncarved = bookmark.unread.char_list()
+
+// The part of the player's own text that a reload would have to carve again.
+live unfinished = if @is_own_text and @current.phase != :finished {
+  @current.tablet.lines.flatten()
+} else {
+  List<Char>()
+}
 
 // A phone gets shorter lines, so that each letter is wide enough to tap.
 fn slab() -> Slab {
@@ -97,6 +106,16 @@ pub fn tap(spot: Spot) { @current.tap(spot) }
 
 pub fn turn() {
   if @current.turn(now()) { progress.add(@current.score()) }
+}
+
+task go_on_from_bookmark {
+  if not @uncarved.is_empty() { next_tablet(@current.tablet.return_way) }
+}
+
+task move_bookmark {
+  restart on @unfinished, @uncarved
+
+  bookmark.keep_unread(to_text(@unfinished + @uncarved))
 }
 
 task pause_when_hidden {

@@ -1,4 +1,4 @@
-import test_tabs { open_tab }
+import test_tabs { open_blank_tab, open_tab, role }
 import ./player { furrows, paste_in, read_tablet, skim, turn_after }
 
 with test_tabs
@@ -37,6 +37,15 @@ test "finished tablets spell a text once and whole, whenever the page is reloade
   expect read_back == furrows(17)
 }
 
+test "a reload keeps the space that a later tablet starts with" {
+  tab = open_tab("/")
+  rest = " AND SO THE OX CAME TO THE END OF THE FIELD"
+  paste_in(tab, "N".repeat(24 * 6) + rest)
+  skim(tab)
+  tab.reload()
+  expect read_tablet(tab, :mirrored) == rest
+}
+
 test "a reload doesn't bring back a text that's done with" {
   tab = open_tab("/")
   skim(tab)
@@ -62,4 +71,14 @@ test "two tabs each keep their own text" {
   for tab in [first, second, first] { tab.reload() }
   expect read_tablet(first, :mirrored) == "THE FIRST TEXT IS HERE"
   expect read_tablet(second, :mirrored) == "AND HERE IS THE SECOND"
+}
+
+test "a text that can't be kept is still carved, and the player is told" {
+  tab = open_blank_tab()
+  tab.set_storage_full(true)
+  tab.visit("/")
+  expect tab.count(role(:alert), showing: "couldn't be saved") == 0
+  paste_in(tab, "The ox needs a rest")
+  expect tab.count(role(:alert), showing: "couldn't be saved") == 1
+  expect read_tablet(tab, :mirrored) == "THE OX NEEDS A REST"
 }

@@ -1,5 +1,6 @@
 // The dialog for pasting a text, which shows exactly what would be carved.
 import widgets/dialog
+import ../bookmark
 import ../game
 import ../rules/accept { Accepted, accept, to_text }
 import ../rules/wrap { joined }
@@ -7,11 +8,17 @@ import ../rules/wrap { joined }
 const most_named = 16
 
 // The draft outlasts the dialog, so a stray click outside it loses nothing.
-var draft = ""
+var draft = bookmark.draft
 live accepted = accept(@draft)
 
 // The box is emptied for the next text, so this is the way back to one that was typed there.
 var last_carved = ""
+
+task keep_draft {
+  restart on @draft
+
+  bookmark.keep_draft(@draft)
+}
 
 fn carve_draft() -> Bool {
   // All of the accepted text is on the new tablet, or waiting for a later one.
