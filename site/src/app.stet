@@ -1,4 +1,5 @@
 import icons { Icon }
+import widgets/dialog
 import widgets/tabs
 import widgets/tooltips
 import ./bookmark
@@ -20,6 +21,7 @@ claim never uses Storage.set except [
 
 claim never uses progress.add except [game.turn]
 claim never uses progress.erase except [game.start_over]
+claim before game.start_over() { dialog.confirm returned true }
 
 table Screen | label: Str {
   tablet     | "Tablet"

@@ -69,6 +69,8 @@ pub fn use_own_text(take text: List<Char>) -> Bool {
     identical(@current, old @current) and @uncarved == old @uncarved
   }
 
+  claim @is_own_text == (result or old @is_own_text)
+
   way = if @current.phase == :finished {
     history.next_way(progress.scores)
   } else {

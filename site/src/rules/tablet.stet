@@ -42,6 +42,14 @@ pub fn Tablet.carve(
   claim result.lines.size <= slab.rows + 1
   claim every line in result.lines { 1 <= line.size <= slab.columns }
 
+  // Without a return line there would be nothing to find, and every text would be refused.
+  claim (old text).size <= 8 or result.lines.size >= 2
+
+  // Only a few letters are flipped, and fewer still only if no more can be paired.
+  spec few = max(1, result.lines.sum(line => line.size) / 30)
+  claim result.pairs.size == few
+    or (result.pairs.size < few and leave_no_room(result.pairs, result.lines))
+
   // There's something to find whenever both directions have a letter that can be flipped.
   claim if result.can_flip_a_letter(true) and result.can_flip_a_letter(false) {
     result.pairs.size > 0
