@@ -177,3 +177,12 @@ test "a text that was carved and given up can be brought back as it was typed" {
   expect tab.value("Text to carve") == "The first text is here" and tab.is_focused("Text to carve")
   expect not tab.is_visible("Bring back the last text")
 }
+
+test "a later tablet with nothing to find is still carved, and says so at its end" {
+  tab = open_tab("/")
+  paste_in(tab, "N".repeat(24 * 6) + "1234567890".repeat(3))
+  skim(tab)
+  tab.click("Next tablet, mirrored")
+  expect read_tablet(tab, :mirrored) == "1234567890".repeat(3)
+  expect tab.is_visible("There were none to find")
+}
