@@ -1,0 +1,108 @@
+// Which lines are timed, and for how long.
+import test_tabs { BrowserTab, css, open_tab, wait }
+import ./player { paste_in, turn_after }
+
+with test_tabs
+
+const wont_be_timed = "this line won't be timed"
+
+fn start(text: Str) -> BrowserTab {
+  tab = open_tab("/")
+  paste_in(tab, text)
+  tab.click("Start plowing")
+  tab
+}
+
+// Its lines have 18, 16, 17 and 10 letters.
+const four_lines = "The lazy queen buried six jars of figs. The proud judge seized a bronze plow."
+
+fn let_the_ox_rest(tab: BrowserTab) {
+  wait(61s)
+  tab.click("Plow on")
+}
+
+test "a line on which the ox rested counts toward no speed, but its misses count" {
+  tab = start(four_lines)
+  turn_after(tab, 10s)
+  let_the_ox_rest(tab)
+  turn_after(tab, 1s)
+  expect tab.texts(css(".line-speeds .figure")) == ["108", "–"]
+  for time in [10s, 20s] { turn_after(tab, time) }
+  expect tab.texts(css(".speeds .figure")) == ["105", "30"]
+  expect tab.texts(css(".misses .figure")) == ["2 of 2", "2 of 2"]
+  expect tab.texts(css(".verdict p"))
+    == ["Mirrored, you read at 29% of your forward speed.", "1 line wasn't timed."]
+
+  tab.reload()
+  tab.click("Progress")
+  expect tab.texts(css(".speeds .figure")) == ["105", "30"]
+}
+
+test "stillness of under a minute is timed in full" {
+  tab = start(four_lines)
+  for time in [10s, 59s, 10s, 20s] { turn_after(tab, time) }
+  expect tab.texts(css(".speeds .figure")) == ["105", "20"]
+  expect tab.texts(css(".verdict p")) == ["Mirrored, you read at 19% of your forward speed."]
+}
+
+test "Pause or leaving the tab, for however long, leaves a line timed" {
+  tab = start(four_lines)
+  turn_after(tab, 10s)
+  wait(3s)
+  if each(true, false) { tab.click("Pause") } else { tab.hide() }
+  wait(5m)
+  tab.show()
+  expect not tab.has_text(css(".signpost"), wont_be_timed)
+  tab.click("Plow on")
+  for time in [3s, 10s, 20s] { turn_after(tab, time) }
+  expect tab.texts(css(".speeds .figure")) == ["105", "60"]
+  expect tab.texts(css(".verdict p")) == ["Mirrored, you read at 57% of your forward speed."]
+}
+
+test "a direction with no timed line has no speed, and the next tablet is timed as usual" {
+  tab = start("Hello world")
+  turn_after(tab, 5s)
+  let_the_ox_rest(tab)
+  tab.click(css(".open [aria-label='L']"))
+  turn_after(tab, 1s)
+  expect tab.texts(css(".verdict > *")) == ["You found 1 of 2", "1 line wasn't timed."]
+  expect tab.texts(css(".speeds .figure")) == ["60", "–"]
+
+  tab.click("Progress")
+  expect tab.is_visible("No mirrored line has been timed yet")
+  expect tab.count(css(".series.forward circle")) == 1
+  expect tab.count(css(".series.mirrored circle")) == 0
+  expect tab.texts(css("tbody tr > *")).join(" | ") == "1 | Mirrored | 60 | – | 1 | 1 | 0"
+
+  paste_in(tab, "Hello world")
+  tab.click("Start plowing")
+  for time in [5s, 10s] { turn_after(tab, time) }
+  expect tab.texts(css(".verdict p")) == ["Mirrored, you read at 50% of your forward speed."]
+  tab.click("Progress")
+  expect tab.is_visible("You read mirror writing at 30 letters a minute")
+}
+
+test "the resting card warns of an untimed line, and a tablet may have no timed one" {
+  tab = start("Hello world")
+  for _ in 0..2 {
+    tab.click("Pause")
+    expect not tab.has_text(css(".signpost"), wont_be_timed)
+    tab.click("Plow on")
+    wait(60s)
+    expect tab.has_text(css(".signpost"), wont_be_timed)
+
+    // Neither a second rest nor a pause changes that.
+    tab.click("Plow on")
+    let_the_ox_rest(tab)
+    tab.click("Pause")
+    expect tab.has_text(css(".signpost"), wont_be_timed)
+    tab.click("Plow on")
+    turn_after(tab, 1s)
+  }
+
+  expect tab.texts(css(".verdict p")) == ["2 lines weren't timed."]
+  expect tab.texts(css(".speeds .figure")) == ["–", "–"]
+  tab.click("Progress")
+  expect tab.is_visible("Every tablet") and tab.count(css(".series circle")) == 0
+  expect tab.texts(css("tbody tr > *")).join(" | ") == "1 | Mirrored | – | – | 0 | 2 | 0"
+}
