@@ -1,4 +1,5 @@
 // Which lines are timed, and for how long.
+import random
 import test_tabs { BrowserTab, css, open_tab, wait }
 import ./player { paste_in, turn_after }
 
@@ -105,4 +106,61 @@ test "the resting card warns of an untimed line, and a tablet may have no timed 
   tab.click("Progress")
   expect tab.is_visible("Every tablet") and tab.count(css(".series circle")) == 0
   expect tab.texts(css("tbody tr > *")).join(" | ") == "1 | Mirrored | – | – | 0 | 2 | 0"
+}
+
+type Act = read_on | stare | tap | arrow | pause | hide | turn
+
+// What a stopwatch beside the player says of some lines.
+data Watched { letters: Int, seconds: Int = 0, has_rested: Bool = false }
+
+fn speed_of(lines: [Watched]) -> Text {
+  timed = lines.filter(line => not line.has_rested)
+  if timed.is_empty() { return "–" }
+  speed = F64(timed.sum(line => line.letters)) * 60.0 / F64(timed.sum(line => line.seconds))
+  (speed.round().to_int() else panic("a line takes a second at least")).with_commas()
+}
+
+test "whatever the player does, a speed is some lines' letters over all their time" (seed: u16) {
+  set_time_limit(120s)
+  tab = start(four_lines)
+  var rng = random.new(seed), still = 0, line = 0
+  var lines = [18, 16, 17, 10].map(letters => Watched { letters })
+  while line < lines.size {
+    act = Act.all[rng.below(Act.all.size)]
+    seconds = if act == :stare { 50 } else { 5 }
+    wait(1s * seconds)
+    lines[line].seconds += seconds
+    still += seconds
+    expect tab.is_visible("The ox is resting") == (still >= 60)
+    if still >= 60 {
+      lines[line].has_rested = true
+      tab.click("Plow on")
+      still = 0
+      continue
+    }
+
+    match act {
+      :read_on | :stare => continue
+      :tap => tab.click(css("#sign-{line}-0"))
+      :arrow => tab.press("right")
+      :pause | :hide => {
+        if act == :pause { tab.click("Pause") } else { tab.hide() }
+        wait(2m)
+        tab.show()
+        tab.click("Plow on")
+      }
+      :turn => {
+        tab.click("Turn the ox")
+        line += 1
+      }
+    }
+
+    still = 0
+    if line < lines.size {
+      expect tab.texts(css(".line-speeds .figure")) == lines[..line].map(one => speed_of([one]))
+    }
+  }
+
+  expect tab.texts(css(".speeds .figure"))
+    == [speed_of([lines[0], lines[2]]), speed_of([lines[1], lines[3]])]
 }
