@@ -97,10 +97,11 @@ test "walking away from an open line doesn't slow its direction" {
   tab.click("Plow on")
   turn_after(tab, 5s)
   turn_after(tab, 8s)
-  expect tab.texts(css(".verdict p")) == ["Mirrored, you read at 50% of your forward speed."]
+  expect tab.texts(css(".speeds .figure")) == ["–", "30"]
+  expect tab.texts(css(".verdict p")) == ["1 line wasn't timed."]
 }
 
-test "a line is timed up to the last thing that the player did, whatever it was" {
+test "a line that's walked away from is untimed, whatever the player did last" {
   set_time_limit(120s)
   (left_line, last_act) = (each(0, 1), each("open", "tap", "arrow", "resume"))
   tab = open_tab("/")
@@ -121,7 +122,7 @@ test "a line is timed up to the last thing that the player did, whatever it was"
   }
 
   // The lines have 5 and 4 letters, and each was read for 10 seconds.
-  expect tab.texts(css(".speeds .figure")) == ["30", "24"]
+  expect tab.texts(css(".speeds .figure")) == if left_line == 0 { ["–", "24"] } else { ["30", "–"] }
 }
 
 fn walk_away(tab: BrowserTab) {

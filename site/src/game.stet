@@ -127,12 +127,10 @@ task pause_when_hidden {
   }
 }
 
-// The pause dates from when the player was last seen. Otherwise one trip to the kitchen would swamp
-// every real time in the charts.
+// Without this, one trip to the kitchen would swamp every real time in the charts.
 task pause_when_idle {
   restart on @current, keys.focused
 
-  last_seen = now()
   await sleep(idle_limit)
-  @current.pause(last_seen)
+  @current.go_idle(now())
 }

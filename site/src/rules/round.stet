@@ -23,16 +23,27 @@ pub type Round {
   finished_ms: List<Int> = [],
   // The time that the open line had taken when it was last paused.
   banked_ms: Int = 0,
+  // The lines on which the player went idle. Nobody knows how long those took to read.
+  pub readonly untimed: Set<Int> = Set(),
 }
   claim @finished_ms.size <= @tablet.lines.size
   claim (@phase == :finished) == (@finished_ms.size == @tablet.lines.size)
   claim every spot in @taps { spot.line <= @finished_ms.size }
+  claim every line in @untimed { 0 <= line < @tablet.lines.size }
   // Nothing changes the tablet, or the time or marks of a line that's finished.
   claim every method { identical(@tablet, old @tablet) }
   claim every method { @finished_ms.starts_with(old @finished_ms) }
   claim every method {
     every spot: Spot {
       if spot.line < (old self).line() { @mark(spot) == (old self).mark(spot) }
+    }
+  }
+
+  // A line can stop being timed only while it's open, and is never timed again.
+  claim every method {
+    every line: Int {
+      @is_timed(line) == (old self).is_timed(line)
+        or ((old self).is_open(line) and not @is_timed(line))
     }
   }
 
@@ -61,7 +72,7 @@ pub fn Round.new(take tablet: Tablet) -> Round {
     every now: Int { result.clock(line, now) == 0 }
   }
 
-  claim result.taps.is_empty()
+  claim result.taps.is_empty() and result.untimed.is_empty()
 
   Round { tablet }
 }
@@ -79,6 +90,8 @@ pub fn Round.is_open(self, line: Int) -> Bool {
   @phase is :reading(_) and line == @line()
 }
 
+pub fn Round.is_timed(self, line: Int) -> Bool { not @untimed.has(line) }
+
 pub fn Round.resume(edit self, now: Int) {
   claim old @phase == :finished or @is_open((old self).line())
   claim no_clock_jumps(old self, self, now) and @taps == old @taps
@@ -90,11 +103,22 @@ pub fn Round.resume(edit self, now: Int) {
 pub fn Round.pause(edit self, now: Int) {
   claim if old @phase is :reading(_) { @phase == :paused } else { identical(self, old self) }
   claim no_clock_jumps(old self, self, now) and @taps == old @taps
-  claim @line() == (old self).line()
+  claim @line() == (old self).line() and identical(@untimed, old @untimed)
 
   :reading(since) = @phase else return
   @banked_ms += now - since
   @phase = :paused
+}
+
+// Pauses for a player who may have been reading or away, so the open line can't be timed.
+pub fn Round.go_idle(edit self, now: Int) {
+  claim if old @phase is :reading(_) { @phase == :paused } else { identical(self, old self) }
+  claim no_clock_jumps(old self, self, now) and @taps == old @taps
+  claim @line() == (old self).line()
+  claim every line: Int { not ((old self).is_open(line) and @is_timed(line)) }
+
+  if @phase is :reading(_) { @untimed.add(@line()) }
+  @pause(now)
 }
 
 pub fn Round.tap(edit self, spot: Spot) {
@@ -120,6 +144,7 @@ pub fn Round.turn(edit self, now: Int) -> Bool {
   }
 
   claim no_clock_jumps(old self, self, now) and @taps == old @taps
+  claim identical(@untimed, old @untimed)
 
   :reading(since) = @phase else return false
   if now - since < crossing_ms { return false }
@@ -153,19 +178,38 @@ pub spec fn Round.missed_among(self, signs: [Spot]) -> [Char] {
   signs.filter(spot => @tablet.is_target(spot) and not @taps.has(spot)).map(spot => spot.sign)
 }
 
-// Whether a tally counts these signs and no others.
+// Whether a tally counts the marks on these signs and no others.
 pub spec fn Round.is_counted(self, tally: Tally, signs: [Spot]) -> Bool {
   tally.found == @found_among(signs)
     and tally.missed == @missed_among(signs)
     and tally.false_taps == signs.count(spot => @taps.has(spot) and not @tablet.is_target(spot))
-    and tally.letters == signs.count(spot => is_letter(spot.sign) or spot.sign.is_digit())
 }
 
-// The time that the forward lines above `end` took, or else the return lines.
-pub spec fn Round.time_above(self, end: Int, is_forward: Bool) -> Int {
-  if not 0 < end <= @finished_ms.size { return 0 }
+// The timed forward lines above `end`, or else the timed return lines.
+pub spec fn Round.timed_above(self, end: Int, is_forward: Bool) -> [Int] {
+  if end <= 0 { return [] }
   line = end - 1
-  @time_above(line, is_forward) + if (line % 2 == 0) == is_forward { @finished_ms[line] } else { 0 }
+  @timed_above(line, is_forward)
+    + if (line % 2 == 0) == is_forward and @is_timed(line) { [line] } else { [] }
+}
+
+pub spec fn Round.letters_on(self, line: Int) -> Int {
+  if not 0 <= line < @tablet.lines.size { return 0 }
+  @tablet.row(line).count(spot => is_letter(spot.sign) or spot.sign.is_digit())
+}
+
+pub spec fn Round.time_on(self, line: Int) -> Int { @finished_ms.get(line) else 0 }
+
+// Whether a tally's speed is from all the letters and all the time of these lines, and no others.
+pub spec fn Round.is_clocked(self, tally: Tally, lines: [Int]) -> Bool {
+  tally.letters == lines.sum(line => @letters_on(line))
+    and tally.ms == lines.sum(line => @time_on(line))
+}
+
+pub spec fn Round.is_tally_of(self, tally: Tally, line: Int) -> Bool {
+  0 <= line < @finished_ms.size
+    and @is_counted(tally, @tablet.row(line))
+    and @is_clocked(tally, if @is_timed(line) { [line] } else { [] })
 }
 
 // The finished lines, added up by their direction.
@@ -174,7 +218,8 @@ pub fn Round.score(self) -> Score {
   claim result.return_way == @tablet.return_way
   claim @is_counted(result.forward, @tablet.signs_above(done, true))
   claim @is_counted(result.back, @tablet.signs_above(done, false))
-  claim result.forward.ms == @time_above(done, true) and result.back.ms == @time_above(done, false)
+  claim @is_clocked(result.forward, @timed_above(done, true))
+  claim @is_clocked(result.back, @timed_above(done, false))
 
   // Finds and misses add up to the targets, so the charts compare the same number each way.
   claim if @phase == :finished {
@@ -192,22 +237,22 @@ pub fn Round.score(self) -> Score {
 // One for each line that's finished.
 pub fn Round.tallies(self) -> List<Tally> {
   claim result.size == @finished_ms.size
-  claim every line, tally in result {
-    tally.ms == @finished_ms[line] and @is_counted(tally, @tablet.row(line))
-  }
+  claim every line, tally in result { @is_tally_of(tally, line) }
 
   List.filled_by(@line(), line => @tally_of(line))
 }
 
 fn Round.tally_of(self, line: Int) -> Tally {
   require 0 <= line < @finished_ms.size
-  claim result.ms == @finished_ms[line] and @is_counted(result, @tablet.row(line))
+  claim @is_counted(result, @tablet.row(line))
+  claim @is_clocked(result, if @is_timed(line) { [line] } else { [] })
 
   proof marks_sort_the_signs(self, line)
   proof row_has_the_lines_letters(@tablet, line)
+  letters = @tablet.lines[line].count(sign => sign is 'A'..='Z' | '0'..='9')
   Tally {
-    letters: @tablet.lines[line].count(sign => sign is 'A'..='Z' | '0'..='9'),
-    ms: @finished_ms[line],
+    letters: if @is_timed(line) { letters } else { 0 },
+    ms: if @is_timed(line) { @finished_ms[line] } else { 0 },
     found: @marked(line, :found),
     missed: @marked(line, :missed),
     false_taps: @marked(line, :mistaken).size,

@@ -52,3 +52,20 @@ test "the ox can't turn until it has crossed the line" {
   _ = round.turn(1600)
   expect round.line() == 1
 }
+
+test "an idle line keeps its marks, and loses its letters and its time" {
+  var round = started()
+  round.tap(first_a)
+  round.go_idle(61_000)
+  round.resume(70_000)
+  round.tap(first_n)
+  _ = round.turn(71_000)
+
+  // Going idle during a pause doesn't count.
+  round.pause(72_000)
+  round.go_idle(132_000)
+  round.resume(140_000)
+  _ = round.turn(141_000)
+  expect round.tallies()
+    == [Tally { found: ['N'], false_taps: 1 }, Tally { letters: 4, ms: 2000, missed: ['N'] }]
+}

@@ -2,7 +2,8 @@ import json { Json }
 
 // How the reading of some lines went.
 pub data Tally {
-  // The letters and digits that were read. Spaces and punctuation don't count.
+  // The letters and digits on the lines that were timed, and how long those lines took. Spaces and
+  // punctuation don't count.
   letters: Size = 0,
   ms: Size = 0,
   found: List<Char> = [],
@@ -37,7 +38,7 @@ pub spec fn is_nearest(number: Int, top: Int, bottom: Int) -> Bool {
   2 * (number * bottom - top).abs() <= bottom
 }
 
-// In letters a minute, or none if nothing was read.
+// In letters a minute, or none if no letter was timed.
 pub fn Tally.speed(self) -> Int? {
   claim (result is none) == (@letters == 0 or @ms == 0)
   claim if result is some(speed) { is_nearest(speed, @letters * 60_000, @ms) }

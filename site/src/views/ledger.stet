@@ -6,6 +6,7 @@ import ../game
 import ../progress
 import ../rules/history { Score }
 import ../rules/tally { total }
+import ./figures { or_dash }
 
 pub data Entry {
   number: Int,
@@ -58,7 +59,15 @@ pub view Ledger() {
     <h3>"Every tablet"</h3>
     <button class="ghost end" on.click={ask_to_erase()}>"Erase my progress"</button>
   </header>
-  <data_table.Table table={@table} label="Every tablet"/>
+  <data_table.Table table={@table} label="Every tablet">
+    view cell(row, field) {
+      match field {
+        "forward_speed" => "{or_dash(row.forward_speed)}"
+        "return_speed" => "{or_dash(row.return_speed)}"
+        else => "{@table.cell_text(row, field)}"
+      }
+    }
+  </data_table.Table>
   if @table.page_count > 1 { <data_table.Footer table={@table}/> }
   <dialog.ConfirmDialog/>
 }

@@ -38,7 +38,7 @@ pub view Report(on.play) {
 
 fn headline(scores: [Score]) -> Text {
   match scores.filter_map(score => score.going(:mirrored).speed()) {
-    [] => "You haven't read a mirrored line yet"
+    [] => "No mirrored line has been timed yet"
     [only] => "You read mirror writing at {only} letters a minute"
     [first, .., latest] => "Your mirror reading has gone from {first} to {latest} letters a minute"
   }

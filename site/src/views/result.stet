@@ -8,6 +8,7 @@ import ./figures { Comparison }
 pub view Result() {
   live score = game.current.score()
   live all = total([@score.forward, @score.back])
+  live untimed = game.current.untimed.size
   live next_way = history.next_way(progress.scores)
   live to_go = tablets_before_inverted - progress.scores.size
 
@@ -21,6 +22,9 @@ pub view Result() {
     </h2>
     if @score.back.pace_against(@score.forward) is some(pace) {
       <p>"{@score.return_way.label}, you read at {pace}% of your forward speed."</p>
+    }
+    if @untimed > 0 {
+      <p>"{@untimed.with_noun("line wasn't", "lines weren't")} timed."</p>
     }
     if @all.false_taps > 0 {
       <p>"You made {@all.false_taps.with_noun("false tap", "false taps")}."</p>

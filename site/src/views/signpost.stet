@@ -16,6 +16,9 @@ pub view Signpost() {
     <h2>
       if @is_paused { "The ox is resting" } else { "Find the letters that face the wrong way" }
     </h2>
+    if not game.current.is_timed(game.current.line()) {
+      <p><strong>"A minute went by without a move, so this line won't be timed."</strong></p>
+    }
     <div
       class="sample stone"
       role="img"

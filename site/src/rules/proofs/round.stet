@@ -2,19 +2,17 @@ part of round
 
 proof fn lines_add_up(round: Round, tallies: [Tally], is_forward: Bool) {
   require tallies.size <= round.finished_ms.size
-  require every line, tally in tallies {
-    tally.ms == round.finished_ms[line] and round.is_counted(tally, round.tablet.row(line))
-  }
+  require every line, tally in tallies { round.is_tally_of(tally, line) }
 
   spec (parts, signs) =
     (every_other(tallies, is_forward), round.tablet.signs_above(tallies.size, is_forward))
-  claim parts.sum(tally => Int(tally.ms)) == round.time_above(tallies.size, is_forward)
+  spec timed = round.timed_above(tallies.size, is_forward)
+  claim parts.sum(tally => Int(tally.ms)) == timed.sum(line => round.time_on(line))
+  claim parts.sum(tally => Int(tally.letters)) == timed.sum(line => round.letters_on(line))
   claim parts.flat_map(tally => tally.found) == round.found_among(signs)
   claim parts.flat_map(tally => tally.missed) == round.missed_among(signs)
   claim parts.sum(tally => Int(tally.false_taps))
     == signs.count(spot => round.taps.has(spot) and not round.tablet.is_target(spot))
-  claim parts.sum(tally => Int(tally.letters))
-    == signs.count(spot => is_letter(spot.sign) or spot.sign.is_digit())
 
   if tallies.size > 0 { lines_add_up(round, tallies[..tallies.size - 1], is_forward) }
 }
