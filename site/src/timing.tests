@@ -108,6 +108,20 @@ test "the resting card warns of an untimed line, and a tablet may have no timed 
   expect tab.texts(css("tbody tr > *")).join(" | ") == "1 | Mirrored | – | – | 0 | 2 | 0"
 }
 
+test "a tap or an arrow starts the minute again, even if it changes nothing" {
+  tab = start("Hello world")
+  tab.press("right")
+  is_tap = each(true, false)
+  for _ in 0..3 {
+    if is_tap { tab.click(css("#sign-0-0")) } else { tab.press("left") }
+    wait(50s)
+    expect not tab.is_visible("The ox is resting")
+  }
+
+  wait(10s)
+  expect tab.is_visible("The ox is resting")
+}
+
 type Act = read_on | stare | tap | arrow | pause | hide | turn
 
 // What a stopwatch beside the player says of some lines.
