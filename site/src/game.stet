@@ -17,6 +17,9 @@ pub var current = made_up_round(history.next_way(progress.scores))
 pub var is_own_text = false
 pub var uncarved = bookmark.unread.char_list()
 
+// A tap or an arrow shows that the player is there, even if it changes nothing.
+var moves = 0
+
 // The part of the player's own text that a reload would have to carve again.
 live unfinished = if @is_own_text and @current.phase != :finished {
   @current.tablet.lines.flatten()
@@ -104,7 +107,12 @@ pub fn resume() { @current.resume(now()) }
 
 pub fn pause() { @current.pause(now()) }
 
-pub fn tap(spot: Spot) { @current.tap(spot) }
+pub fn note_move() { @moves += 1 }
+
+pub fn tap(spot: Spot) {
+  note_move()
+  @current.tap(spot)
+}
 
 pub fn turn() {
   if @current.turn(now()) { progress.add(@current.score()) }
@@ -129,7 +137,7 @@ task pause_when_hidden {
 
 // Without this, one trip to the kitchen would swamp every real time in the charts.
 task pause_when_idle {
-  restart on @current, keys.focused
+  restart on @current, @moves, keys.focused
 
   await sleep(idle_limit)
   @current.go_idle(now())

@@ -38,6 +38,7 @@ pub fn press(event: KeyEvent) {
 }
 
 fn step(move: list_keys.Move) {
+  game.note_move()
   row = game.current.tablet.row(game.current.line())
   from = row.find_where(spot => @focused == spot).map(column => Size(column))
   to = list_keys.item_after(move, from, row.size, :stop, i => is_letter(row[i].sign)) else return
