@@ -58,6 +58,7 @@ test "erasing progress drops the rest of a pasted text" {
   expect tab.is_visible("Tablet 4, from your own text")
   tab.click("Progress")
   tab.click("Erase my progress")
+  expect tab.has_text(css("dialog"), "The rest of your text will be dropped.")
   tab.click("Erase")
   tab.click("Go to the tablet")
   expect tab.is_visible("Tablet 1")

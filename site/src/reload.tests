@@ -1,5 +1,5 @@
-import test_tabs { open_blank_tab, open_tab, role }
-import ./player { furrows, paste_in, read_tablet, skim, turn_after }
+import test_tabs { css, open_blank_tab, open_tab, role }
+import ./player { furrows, look, paste_in, read_tablet, skim, turn_after }
 
 with test_tabs
 
@@ -62,6 +62,62 @@ test "a reload doesn't bring back a text that's done with" {
   expect not tab.is_visible("Use made-up sentences")
   tab.click("Your own text")
   expect tab.value("Text to carve") == ""
+}
+
+test "giving up a text asks first, and anything but a yes changes nothing" {
+  set_time_limit(120s)
+  tab = open_tab("/")
+  paste_in(tab, "The ox needs a rest. ".repeat(40))
+  skim(tab)
+  tab.click("Next tablet, mirrored")
+  tab.reload()
+  unread = tab.stored(:session, "ox-plows.unread")
+  for no in ["cancel", "escape", "enter", "reload"] {
+    tab.click("Use made-up sentences")
+    expect tab.has_text(css("dialog"), "The rest of your text will be dropped.")
+    match no {
+      "cancel" => tab.click("Keep my text")
+      "reload" => tab.reload()
+      else => tab.press(no)
+    }
+
+    expect tab.count(css("dialog")) == 0 and tab.is_visible("Tablet 2, from your own text")
+    expect tab.stored(:session, "ox-plows.unread") == unread
+  }
+
+  tab.click("Use made-up sentences")
+  tab.click("Drop it")
+  expect tab.is_visible("Tablet 2")
+  expect not read_tablet(tab, :mirrored).contains("NEEDS A REST")
+}
+
+test "a no leaves a half-read tablet as it was, and the text goes on from it" {
+  set_time_limit(120s)
+  tab = open_tab("/")
+  paste_in(tab, furrows(17))
+  var read_back = read_tablet(tab, :mirrored)
+  tab.click("Next tablet, mirrored")
+  tab.click("Start plowing")
+  before = look(tab, :forward)
+  tab.click("Pause")
+  tab.click("Use made-up sentences")
+  tab.click("Keep my text")
+  tab.click("Plow on")
+  expect look(tab, :forward) == before
+  tab.reload()
+  read_back += read_tablet(tab, :mirrored)
+  expect read_back == furrows(17)
+}
+
+test "a double click on the link doesn't answer its question, on any screen" {
+  set_time_limit(120s)
+  (width, height) = each((320, 560), (390, 844), (768, 1024), (1280, 800))
+  tab = open_tab("/")
+  tab.resize(width, height)
+  paste_in(tab, furrows(17))
+  tab.double_click("Use made-up sentences")
+  tab.reload()
+  expect tab.is_visible("Tablet 1, from your own text")
 }
 
 test "two tabs each keep their own text" {
