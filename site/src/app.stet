@@ -21,7 +21,10 @@ claim never uses Storage.set except [
 
 claim never uses progress.add except [game.turn]
 claim never uses progress.erase except [game.start_over]
+
+// Neither progress nor the player's own text is thrown away without a yes.
 claim before game.start_over() { dialog.confirm returned true }
+claim before game.drop_own_text() { dialog.confirm returned true }
 
 table Screen | label: Str {
   tablet     | "Tablet"
