@@ -78,6 +78,7 @@ view Page() {
       }
     </tabs.Panel>
     <tooltips.Tooltips/>
+    <dialog.ConfirmDialog/>
     if @is_pasting {
       <OwnText on.close={@is_pasting = false} on.carve={finish_pasting()}/>
     }

@@ -27,6 +27,8 @@ live unfinished = if @is_own_text and @current.phase != :finished {
   List<Char>()
 }
 
+pub live has_text_left = not (@unfinished.is_empty() and @uncarved.is_empty())
+
 // A phone gets shorter lines, so that each letter is wide enough to tap.
 fn slab() -> Slab {
   if Window.size().0 < 640 { Slab { columns: 14, rows: 10 } } else { Slab { columns: 24, rows: 6 } }

@@ -1,5 +1,5 @@
 import test_tabs { css, open_tab, role, wait }
-import ./player { furrows, open_at, paste_in, read_tablet, skim, turn_after }
+import ./player { furrows, give_up_text, open_at, paste_in, read_tablet, skim, turn_after }
 
 with test_tabs
 
@@ -92,7 +92,7 @@ test "a change of text keeps an unfinished tablet's way, and follows on from a f
   tab.click("Or have it upside down")
   paste_in(tab, furrows(4))
   expect tab.has_text(css(".signpost"), "upside down")
-  tab.click("Use made-up sentences")
+  give_up_text(tab)
   expect tab.has_text(css(".signpost"), "upside down")
   skim(tab)
   paste_in(tab, furrows(4))
@@ -155,7 +155,7 @@ test "a whole chapter can be pasted, and given up" {
   whole = List.filled(2000, "THE QUICK BROWN OX JUMPS OVER THE LAZY DOG.").join(" ")
   expect tab.texts(css(".accepted")) == [whole]
   tab.click("Carve it")
-  tab.click("Use made-up sentences")
+  give_up_text(tab)
   skim(tab)
   tab.click("Next tablet, mirrored")
   expect not tab.is_visible("Use made-up sentences")
@@ -172,7 +172,7 @@ test "a second text that's pasted isn't joined to the first" {
 test "a text that was carved and given up can be brought back as it was typed" {
   tab = open_tab("/")
   paste_in(tab, "The first text is here")
-  tab.click("Use made-up sentences")
+  give_up_text(tab)
   tab.click("Your own text")
   tab.click("Bring back the last text")
   expect tab.value("Text to carve") == "The first text is here" and tab.is_focused("Text to carve")

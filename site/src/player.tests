@@ -64,6 +64,11 @@ pub fn paste_in(tab: BrowserTab, text: Str) {
   tab.click("Carve it")
 }
 
+pub fn give_up_text(tab: BrowserTab) {
+  tab.click("Use made-up sentences")
+  tab.click("Drop it")
+}
+
 // Starts the tablet that's waiting, and returns what its strokes spell in plowing order.
 pub fn read_tablet(tab: BrowserTab, way: ReturnWay) -> Text {
   var spelled = ""

@@ -164,7 +164,8 @@ test "the table lists every tablet, newest first" {
 test "erasing asks first, and then starts again from a mirrored tablet" {
   tab = open_progress(three_tablets)
   tab.click("Erase my progress")
-  expect tab.has_text(css("dialog"), "empty charts") and not tab.has_text(css("dialog"), "your text")
+  expect tab.has_text(css("dialog"), "empty charts")
+    and not tab.has_text(css("dialog"), "your text")
   tab.click("Cancel")
   expect tab.count(css("tbody tr")) == 3
   tab.click("Erase my progress")

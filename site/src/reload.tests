@@ -1,5 +1,5 @@
 import test_tabs { css, open_blank_tab, open_tab, role }
-import ./player { furrows, look, paste_in, read_tablet, skim, turn_after }
+import ./player { furrows, give_up_text, look, paste_in, read_tablet, skim, turn_after }
 
 with test_tabs
 
@@ -54,7 +54,7 @@ test "a reload doesn't bring back a text that's done with" {
   expect tab.is_visible("Use made-up sentences")
   match each("read", "given up", "erased") {
     "read" => skim(tab)
-    "given up" => tab.click("Use made-up sentences")
+    "given up" => give_up_text(tab)
     else => for button in ["Progress", "Erase my progress", "Erase"] { tab.click(button) }
   }
 
@@ -85,8 +85,7 @@ test "giving up a text asks first, and anything but a yes changes nothing" {
     expect tab.stored(:session, "ox-plows.unread") == unread
   }
 
-  tab.click("Use made-up sentences")
-  tab.click("Drop it")
+  give_up_text(tab)
   expect tab.is_visible("Tablet 2")
   expect not read_tablet(tab, :mirrored).contains("NEEDS A REST")
 }

@@ -36,7 +36,8 @@ fn entry(number: Int, score: Score) -> Entry {
 action ask_to_erase() {
   skip if running
 
-  detail = "You'll start again from the first tablet, with empty charts."
+  var detail = "You'll start again from the first tablet, with empty charts."
+  if game.has_text_left { detail += " The rest of your text will be dropped." }
   if await dialog.confirm("Erase your progress?", detail, accept: "Erase", is_destructive: true) {
     game.start_over()
   }
@@ -69,5 +70,4 @@ pub view Ledger() {
     }
   </data_table.Table>
   if @table.page_count > 1 { <data_table.Footer table={@table}/> }
-  <dialog.ConfirmDialog/>
 }

@@ -1,7 +1,22 @@
 // The card that stands in the field while the clock is stopped.
+import widgets/dialog
 import ../game
 import ../progress
 import ./glyph { Inscription }
+
+action ask_to_drop_text() {
+  skip if running
+
+  is_sure = await dialog.confirm(
+    "Use made-up sentences?",
+    "The rest of your text will be dropped.",
+    accept: "Drop it",
+    decline: "Keep my text",
+    is_destructive: true,
+  )
+
+  if is_sure { game.drop_own_text() }
+}
 
 pub view Signpost() {
   live way = game.current.tablet.return_way
@@ -37,7 +52,7 @@ pub view Signpost() {
       if @is_paused { "Plow on" } else { "Start plowing" }
     </button>
     if game.is_own_text {
-      <button class="link" on.click={game.drop_own_text()}>"Use made-up sentences"</button>
+      <button class="link" on.click={ask_to_drop_text()}>"Use made-up sentences"</button>
     }
   </section>
 }
