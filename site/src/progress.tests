@@ -180,3 +180,27 @@ test "saved progress that can't be read doesn't stop the game" {
   tab.reload()
   expect tab.is_visible("Tablet 1")
 }
+
+const afresh = "Your saved progress couldn't be read, so you're starting afresh."
+
+test "unreadable progress is owned up to until a tablet is finished, and a copy is kept" {
+  cut_short = `{"scores": [{"return_way": "mirr`
+  tab = open_tab("/")
+  expect tab.is_visible("Tablet 1") and not tab.is_visible(afresh)
+  tab.store(:local, "ox-plows.scores", cut_short)
+  for _ in 0..2 {
+    tab.reload()
+    expect tab.is_visible("Tablet 1") and tab.is_visible(afresh)
+  }
+
+  tab.click("Progress")
+  expect tab.is_visible(afresh)
+  tab.click("Go to the tablet")
+  skim(tab)
+  expect not tab.is_visible(afresh)
+  tab.reload()
+  expect not tab.is_visible(afresh)
+  tab.click("Progress")
+  expect tab.count(css("tbody tr")) == 1
+  expect tab.stored(:local, "ox-plows.scores.unread") == cut_short
+}
