@@ -1,4 +1,4 @@
-import test_tabs { BrowserTab, css, open_tab }
+import test_tabs { BrowserTab, css, open_blank_tab, open_tab, role }
 import ./player { look, open_after, paste_in, skim, turn_after }
 import ./rules/tally { Tally }
 
@@ -203,4 +203,37 @@ test "unreadable progress is owned up to until a tablet is finished, and a copy 
   tab.click("Progress")
   expect tab.count(css("tbody tr")) == 1
   expect tab.stored(:local, "ox-plows.scores.unread") == cut_short
+}
+
+// A tablet as it was saved before any line could be untimed.
+const saved_tablet = `{"scores":[{"return_way":"mirrored",`
+  + `"forward":{"letters":35,"ms":20000,"found":["E"],"missed":["Z"],"false_taps":1},`
+  + `"back":{"letters":26,"ms":21000,"found":[],"missed":["E","Z"],"false_taps":0}}]}`
+
+test "however saved progress is damaged, it either opens or the player is told" {
+  set_time_limit(120s)
+  cuts = List.filled_by(saved_tablet.size / 16, n => "{saved_tablet.first_bytes(n * 16)}")
+  changes = [("mirrored", "forward"), ("35", "-35"), (`"Z"`, "7"), ("back", "bach"), ("]}", "]}]")]
+  tab = open_blank_tab()
+  for text in cuts + changes.map(((from, to)) => saved_tablet.replace(from, to)) {
+    tab.store(:local, "ox-plows.scores", text)
+    tab.visit("/")
+    expect tab.is_visible("Tablet 1") and tab.is_visible(afresh)
+  }
+
+  tab.store(:local, "ox-plows.scores", saved_tablet)
+  tab.visit("/")
+  expect tab.is_visible("Tablet 2") and not tab.is_visible(afresh)
+  tab.click("Progress")
+  expect tab.texts(css("tbody tr > *")).join(" | ") == "1 | Mirrored | 105 | 74 | 1 | 3 | 1"
+}
+
+test "the message goes with the first tablet, even if that can't be saved" {
+  tab = open_blank_tab()
+  tab.store(:local, "ox-plows.scores", "[")
+  tab.set_storage_full(true)
+  tab.visit("/")
+  expect tab.is_visible(afresh)
+  skim(tab)
+  expect not tab.is_visible(afresh) and tab.count(role(:alert), showing: "couldn't be saved") == 1
 }
