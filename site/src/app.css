@@ -15,4 +15,5 @@ h1 { width: clamp(9rem, 26vw, 16rem); margin: 0 }
 .return { display: block; width: calc(100% * 8 / 11); margin-left: auto; color: var(--primary-text) }
 
 .screens { margin: 0 0 0 auto }
+.alert { margin: 0 0 1rem }
 main :global([role="tabpanel"]) { padding: 0 }

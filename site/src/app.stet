@@ -71,6 +71,11 @@ view Page() {
         <Icon name={icons.clipboard_paste}/><span class="wide-only">"Your own text"</span>
       </button>
     </header>
+    if progress.is_starting_afresh {
+      <p class="alert warning" role="alert">
+        "Your saved progress couldn't be read, so you're starting afresh."
+      </p>
+    }
     <tabs.Panel id="screens">
       match @screen {
         :tablet => <Play/>

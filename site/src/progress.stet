@@ -12,6 +12,9 @@ live saved = storage.slot("ox-plows.scores", Saved {})
 pub live scores = @saved.value.scores
 pub live recent = @scores.last_items(charted_tablets).list()
 
+// This lasts until the next save, even one that fails, since that has a notice of its own.
+pub live is_starting_afresh = @saved.is_unreadable and not @saved.has_failed
+
 pub fn erase() { @saved.set(Saved {}) }
 
 pub fn add(score: Score) { @saved.change(it => it.scores.push(score)) }
