@@ -61,3 +61,13 @@ test "each line's first arrow goes to its first letter, wherever the keys have b
     expect tab.is_focused(css("#sign-{line}-0"))
   }
 }
+
+test "the keyboard help is offered at every width" {
+  tab = open_tab("/")
+  tab.resize(each(320, 600, 640, 1000, 1280), 800)
+  tab.click("Play by keyboard")
+  expect tab.texts(css("details dt")) == commands.map(command => command.label)
+  expect tab.count(css("details kbd.shortcut")) == 4
+    and tab.has_text(css("details"), "Space or Enter")
+  expect not tab.overflows_horizontally(css("html"))
+}
