@@ -44,7 +44,7 @@ view Guide() {
       "and stood every second line on its head."
     </p>
   }
-  <details class="wide-only">
+  <details>
     <summary>"Play by keyboard"</summary>
     <shortcuts.Sheet commands={keys.commands}/>
     <p class="muted">"Space or Enter taps the letter that you're on."</p>
