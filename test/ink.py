@@ -1,0 +1,85 @@
+#!/usr/bin/env python3
+"""Checks what's painted, in pictures of the page. A page test can see only where each box lies."""
+import json
+import re
+import statistics
+import struct
+import subprocess
+import zlib
+
+
+def read_png(path):
+    """Returns the luminance of each pixel, row by row. Hue is dropped, so no check rests on it."""
+    with open(path, "rb") as file:
+        data = file.read()
+    width, height, depth, kind = struct.unpack(">IIBB", data[16:26])
+    assert depth == 8 and kind in (2, 6), "Chromium's pictures are 8-bit RGB or RGBA"
+    step, packed, at = 3 if kind == 2 else 4, b"", 8
+    while at < len(data):
+        size, name = struct.unpack(">I4s", data[at:at + 8])
+        if name == b"IDAT":
+            packed += data[at + 8:at + 8 + size]
+        at += size + 12
+
+    linear = [v / 3294.6 if v <= 10 else ((v / 255 + 0.055) / 1.055) ** 2.4 for v in range(256)]
+    raw, stride = zlib.decompress(packed), width * step + 1
+    rows, above = [], bytes(step + stride)
+    for start in range(0, height * stride, stride):
+        method, row = raw[start], bytearray(step) + raw[start + 1:start + stride]
+        for i in range(step, len(row)):
+            left, up, corner = row[i - step], above[i], above[i - step]
+            if method == 4:
+                guess = min(left, up, corner, key=lambda near: abs(left + up - corner - near))
+            else:
+                guess = (0, left, up, (left + up) // 2)[method]
+            row[i] = (row[i] + guess) % 256
+        rows.append([
+            0.2126 * linear[row[i]] + 0.7152 * linear[row[i + 1]] + 0.0722 * linear[row[i + 2]]
+            for i in range(step, len(row), step)
+        ])
+        above = row
+    return rows
+
+
+def photograph(size, steps, *selectors):
+    """Takes a page test's steps. Returns the picture, and then the boxes of each selector."""
+    boxes = ", ".join(f'tab.bounding_boxes(css("{selector}"))' for selector in selectors)
+    line = (
+        f'tab = open_blank_tab(); tab.resize{size}; tab.set_reduced_motion(true); tab.visit("/"); '
+        f'{steps}; tab.screenshot("ink"); [{boxes}]'
+    )
+    run = subprocess.run(
+        ["stet", "eval", "site/src/app.stet", "--for", "2m"],
+        input=line, capture_output=True, text=True,
+    )
+    answer = re.search(r"=> (\[\[.*\]\])$", run.stdout, re.MULTILINE)
+    assert answer, run.stdout + run.stderr
+    found = json.loads(re.sub(r"BoundingBox |\w+: ", "", answer[1]).translate({123: "[", 125: "]"}))
+    assert all(found), f"one of {selectors} matches nothing"
+    return read_png("tmp/screenshots/ink.png"), *found
+
+
+def pixels(picture, x, y, width, height):
+    rows = picture[round(y):round(y + height)]
+    return [pixel for row in rows for pixel in row[round(x):round(x + width)]]
+
+
+def contrasts(picture, part, whole):
+    """How well each pixel of one box stands out from the ground of another, by WCAG's ratio."""
+    ground = statistics.median(pixels(picture, *whole))
+    return [(ground + 0.05) / (pixel + 0.05) for pixel in pixels(picture, *part)]
+
+
+def check_the_table_has_a_margin(size):
+    steps = 'skim(tab); tab.click("Progress"); tab.scroll_by(css(".trend"), 0.0, 3000.0); wait(1s)'
+    picture, [(left, _, across, _)], rows = photograph(size, steps, "table", "tr")
+    for row in rows:
+        _, y, _, height = row
+        assert max(contrasts(picture, (left, y + 4, across, height - 8), row)) > 3, "a row is blank"
+        for x in (left, left + across - 8):
+            ink = max(contrasts(picture, (x, y + 4, 8, height - 8), row))
+            assert ink < 1.5, f"at {size}, text is within 8 pixels of the table's edge"
+
+
+for size in [(800, 800), (1280, 800)]:
+    check_the_table_has_a_margin(size)
