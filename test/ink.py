@@ -72,14 +72,15 @@ def contrasts(picture, part, whole):
 
 def check_the_table_has_a_margin(size):
     steps = 'skim(tab); tab.click("Progress"); tab.scroll_by(css(".trend"), 0.0, 3000.0); wait(1s)'
-    picture, [(left, _, across, _)], rows = photograph(size, steps, "table", "tr")
+    picture, [(left, _, across, _)], rows = photograph(size, steps, ".panel > header", "tr")
     for row in rows:
-        _, y, _, height = row
+        _, y, width, height = row
+        assert width < across + 1, f"at {size}, the table doesn't fit its panel"
         assert max(contrasts(picture, (left, y + 4, across, height - 8), row)) > 3, "a row is blank"
         for x in (left, left + across - 8):
             ink = max(contrasts(picture, (x, y + 4, 8, height - 8), row))
             assert ink < 1.5, f"at {size}, text is within 8 pixels of the table's edge"
 
 
-for size in [(800, 800), (1280, 800)]:
+for size in [(769, 800), (800, 800), (1280, 800)]:
     check_the_table_has_a_margin(size)

@@ -60,7 +60,7 @@ pub view Ledger() {
     <h3>"Every tablet"</h3>
     <button class="ghost end" on.click={ask_to_erase()}>"Erase my progress"</button>
   </header>
-  <data_table.Table table={@table} label="Every tablet">
+  <data_table.Table table={@table} label="Every tablet" class="ledger">
     view cell(row, field) {
       match field {
         "forward_speed" => "{or_dash(row.forward_speed)}"
