@@ -49,7 +49,7 @@ def photograph(size, steps, *selectors):
         f'{steps}; tab.screenshot("ink"); [{boxes}]'
     )
     run = subprocess.run(
-        ["stet", "eval", "site/src/app.stet", "--for", "2m"],
+        ["stet", "eval", "site/src/app.stet", "--for", "2m", "-v"],
         input=line, capture_output=True, text=True,
     )
     answer = re.search(r"=> (\[\[.*\]\])$", run.stdout, re.MULTILINE)
@@ -81,6 +81,21 @@ def check_the_table_has_a_margin(size):
             ink = max(contrasts(picture, (x, y + 4, 8, height - 8), row))
             assert ink < 1.5, f"at {size}, text is within 8 pixels of the table's edge"
 
+
+def check_every_sign_shows(size, turns):
+    steps = (
+        'paste_in(tab, "The lazy ox, it seems. Buried six jars"); tab.click("Start plowing"); '
+        f"for _ in 0..{turns} {{ turn_after(tab, 1s) }}"
+    )
+    picture, signs = photograph(size, steps, ".sign")
+    for sign in signs:
+        dark = sum(ratio >= 2 for ratio in contrasts(picture, sign, sign))
+        assert dark >= 6, f"at {size}, after {turns} turns, {sign} has only {dark} dark pixels"
+
+
+# A finished line is dimmed while another is open. On a wide screen, two turns finish the tablet.
+for size, turns in [((390, 800), 2), ((1280, 800), 1), ((1280, 800), 2)]:
+    check_every_sign_shows(size, turns)
 
 for size in [(769, 800), (800, 800), (1280, 800)]:
     check_the_table_has_a_margin(size)
