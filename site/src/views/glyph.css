@@ -14,6 +14,9 @@
 
 .divider { opacity: 0.45 }
 
+/* A faint dot would be lost in the grain, most of all on a finished line, which is dimmed. */
+:global(.stone) .divider { opacity: 1; stroke-width: 2 }
+
 .inscription { display: flex }
 .inscription.returning { flex-direction: row-reverse }
 .inscription > span { flex: 1; min-width: 0 }
