@@ -93,6 +93,31 @@ def check_every_sign_shows(size, turns):
         assert dark >= 6, f"at {size}, after {turns} turns, {sign} has only {dark} dark pixels"
 
 
+def check_just_the_missed_are_ringed(size):
+    steps = (
+        'paste_in(tab, "Hello world"); tab.click("Start plowing"); '
+        "for _ in 0..2 { turn_after(tab, 1s) }"
+    )
+    flipped = ".sign[aria-label='L, missed']"
+    picture, missed, signs = photograph(size, steps, flipped, ".sign")
+    assert len(missed) == 2
+    for sign in signs:
+        x, y, width, height = sign
+        sides = [
+            (x + width / 2, y, 2, 3), (x + width / 2, y + height - 3, 2, 3),
+            (x, y + height / 2, 3, 2), (x + width - 3, y + height / 2, 3, 2),
+        ]
+        top, bottom, left, right = [max(contrasts(picture, side, sign)) >= 3 for side in sides]
+        if sign in missed:
+            assert top and bottom and left and right, f"at {size}, a missed letter has no ring"
+        else:
+            # Its left or right may be a neighbor's ring.
+            assert not top and not bottom, f"at {size}, a sign that wasn't missed has a ring"
+
+
+for size in [(390, 800), (1280, 800)]:
+    check_just_the_missed_are_ringed(size)
+
 # A finished line is dimmed while another is open. On a wide screen, two turns finish the tablet.
 for size, turns in [((390, 800), 2), ((1280, 800), 1), ((1280, 800), 2)]:
     check_every_sign_shows(size, turns)

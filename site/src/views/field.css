@@ -46,9 +46,10 @@
 .line:last-of-type .sign { max-width: calc(var(--cell) * 1.15) }
 @media (hover: hover) { .sign:enabled:hover { background: #6b4f2a22 } }
 
+/* The ring goes outside the letter's cell, so that nothing moves when it appears. */
+.sign.missed { box-sizing: content-box; margin: 2px -2px; border: 2px solid }
 .sign.found { background: #14693f26 }
 .sign.found :global(svg) { scale: -1 1; transition: scale 450ms cubic-bezier(0.3, 0, 0.3, 1.5) }
-.sign.missed { box-shadow: inset 0 0 0 2px currentColor }
 .sign.mistaken { animation: shudder 250ms }
 .sign.mistaken::after { content: "×"; position: absolute; inset: auto 0 -5px; line-height: 1; font-weight: 700; text-align: center; color: #b3261a }
 

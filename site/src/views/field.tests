@@ -1,6 +1,6 @@
 // These go by where things lie on the screen, which a style can change without touching the markup.
 import test_tabs { BoundingBox, BrowserTab, becomes_true, css, wait }
-import ../player { open_at, paste_in, skim, turn_after }
+import ../player { look, open_at, paste_in, skim, turn_after }
 import ../rules/shapes { Direction }
 
 with test_tabs
@@ -45,6 +45,28 @@ test "any letter can be tapped, and a target isn't styled apart from the rest" {
   tab.click("Start plowing")
   expect tab.is_enabled("D") and tab.is_enabled("T") and tab.is_disabled(",")
   expect tab.attribute("D", "class") == tab.attribute("T", "class")
+}
+
+test "each missed letter gets a ring, no other sign does, and nothing moves" {
+  tab = open_at(:mirrored)
+  paste_in(tab, "Hello world")
+  tab.click("Start plowing")
+  before = tab.bounding_boxes(css("#line-0 .glyph"))
+  for _ in 0..2 { turn_after(tab, 1s) }
+  expect tab.bounding_boxes(css("#line-0 .glyph")) == before
+
+  // A ring is what lies between a sign's box and its glyph's. test/ink.py sees that it's painted.
+  var ringed = List<Char>()
+  for line, direction in [Direction.forward, :mirrored] {
+    for seen in look(tab, direction, signs: "#line-{line} .sign") {
+      outer = tab.bounding_box(css(seen.selector))
+      inner = tab.bounding_box(css("{seen.selector} .glyph"))
+      expect outer.height - inner.height == if seen.is_flipped { 4.0 } else { 0.0 }
+      if seen.is_flipped { ringed.push(seen.sign) }
+    }
+  }
+
+  expect ringed == ['L', 'L']
 }
 
 test "lines run down the stone, and start from the left and the right by turns" {
