@@ -161,6 +161,15 @@ test "a whole chapter can be pasted, and given up" {
   expect not tab.is_visible("Use made-up sentences")
 }
 
+test "the preview names each character that it leaves out" {
+  tab = open_tab("/")
+  tab.click("Your own text")
+  tab.paste("Text to carve", "Figs cost 5€ or £4")
+  expect tab.texts(css(".accepted")) == ["FIGS COST 5 OR 4"]
+  expect tab.texts(css(".left-out"))
+    == ["The alphabet has no sign for these, so they're left out: € £"]
+}
+
 test "a second text that's pasted isn't joined to the first" {
   tab = open_tab("/")
   paste_in(tab, "The first text is here")

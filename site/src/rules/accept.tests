@@ -42,3 +42,29 @@ test "each ASCII character is kept, made a capital, stood in for, or named" {
 expect accepted("‘a’ ‚bʼ “c” „d «e» ‐‑–—−") == `'A' 'B' "C" "D "E" -----`
 expect accepted("æ œ ø ł đ ð þ ß ı İ") == "AE OE O L D D TH SS I I"
 expect accepted("GROẞE Straße") == "GROSSE STRASSE"
+
+test "a mark with nothing under it is named, and an accent isn't" {
+  result = accept("\u{301}ox\u{301} \u{93e} \u{fe70} ca\u{fe0f}rt")
+  expect to_text(result.signs) == "OX CART"
+  expect result.left_out == ["\u{301}", " \u{93e}", "\u{fe70}"]
+}
+
+// This goes by Unicode's tables, and shares nothing with how a character is spelled.
+fn is_visible(character: Char) -> Bool {
+  not character.is_space() and not unicode.is_default_ignorable(character)
+}
+
+test "every visible character is either carved or named" {
+  set_time_limit(120s)
+  plane = each(0..=16)
+  var dropped = List<Text>()
+  for code in plane * 0x10000..(plane + 1) * 0x10000 {
+    character = Char.of(code) else continue
+    result = accept("{character}")
+    if is_visible(character) and result.signs.is_empty() and result.left_out != ["{character}"] {
+      dropped.push("U+{code.hex(4)}")
+    }
+  }
+
+  expect dropped.is_empty()
+}
