@@ -94,8 +94,13 @@ fn spell(character: Str) -> List<Char> {
 
   // Only letters are taken apart. Otherwise 2³ would become 23, and 1½ would become 11/2.
   is_letter = character.char_list().any(unicode.is_letter)
-  parts = if is_letter { unicode.upper(unicode.nfkd(character)) } else { "{character}" }
-  parts.char_list().filter(is_written).flat_map(part => stand_in(part).char_list())
+  plain = if is_letter { unicode.upper(unicode.nfkd(character)) } else { "{character}" }
+  parts = plain.char_list()
+
+  // A mark with nothing under it is no accent. The alphabet lacks it, so it'll be named.
+  base = parts.first_where(part => part != ' ' and not unicode.is_default_ignorable(part))
+  if base is some(mark) and unicode.mark_category(mark) is not none { return [mark] }
+  parts.filter(is_written).flat_map(part => stand_in(part).char_list())
 }
 
 // Accents aren't carved, and nor are invisible characters such as a soft hyphen.
