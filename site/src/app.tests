@@ -57,7 +57,7 @@ test "the open line is buried by Pause, by hiding the tab, and by a minute away"
   expect look(tab, :forward) == before
 }
 
-test "a later line is buried too, and the time away isn't counted" {
+test "a later line is buried with those before it, and the time away isn't counted" {
   tab = open_tab("/")
   paste_in(tab, "A town, a man!")
   tab.click("Start plowing")
@@ -81,12 +81,28 @@ test "a later line is buried too, and the time away isn't counted" {
     }
   }
 
-  expect tab.count(css("#line-0 .sign")) == 8 and tab.count(css("#line-1 .sign")) == 0
+  expect tab.count(css(".sign")) == 0
   tab.click("Plow on")
+  expect tab.count(css("#line-0 .sign")) == 8
   turn_after(tab, 6s)
 
   // That's 4 letters in 10 seconds.
   expect tab.texts(css(".speeds .mirrored .figure")) == ["24"]
+}
+
+test "a pause covers the finished lines, and plowing on brings them back with their marks" {
+  tab = open_tab("/")
+
+  // Only the two Ns can be flipped.
+  paste_in(tab, "Without a town a youth may wait a month to aim at a mammoth")
+  tab.click("Start plowing")
+  for letter in ["N", "Y"] { tab.click(letter) }
+  for _ in 0..2 { turn_after(tab, 1s) }
+  if each(true, false) { tab.click("Pause") } else { wait(1m) }
+  expect tab.count(css(".lines .glyph")) == 0 and tab.count(css(".line .soil")) == 3
+  tab.click("Plow on")
+  expect tab.count(css(".signs")) == 3
+  expect ["N, found", "N, missed", "Y, false tap"].all(mark => tab.is_visible(mark))
 }
 
 test "walking away from an open line doesn't slow its direction" {

@@ -90,6 +90,15 @@ pub fn Round.is_open(self, line: Int) -> Bool {
   @phase is :reading(_) and line == @line()
 }
 
+// Whether a line's carving can be seen.
+pub fn Round.is_uncovered(self, line: Int) -> Bool {
+  // Nothing can be read off the clock until the tablet is finished.
+  claim if result { @phase == :finished or @is_open(@line()) }
+  claim if @phase is :reading(_) | :finished { result == (line <= @finished_ms.size) }
+
+  @phase is :reading(_) | :finished and line <= @line()
+}
+
 pub fn Round.is_timed(self, line: Int) -> Bool { not @untimed.has(line) }
 
 pub fn Round.resume(edit self, now: Int) {

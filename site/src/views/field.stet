@@ -38,7 +38,7 @@ pub view Field(children: view()) {
 view Line(line: Int) {
   live direction = game.current.tablet.direction(line)
   live is_open = game.current.is_open(line)
-  live is_done = line < game.current.line()
+  live is_uncovered = game.current.is_uncovered(line)
 
   task keep_in_view {
     run while @is_open
@@ -54,14 +54,14 @@ view Line(line: Int) {
     role="group"
     aria-label="Line {line + 1}, {@direction.label.lower_ascii()}"
   >
-    // A buried line isn't in the page at all, so it can't be read while its clock is stopped.
-    if @is_open or @is_done {
+    // A buried line isn't in the page at all, so it can't be read while the clock is stopped.
+    if @is_uncovered {
       <span class="start"><Icon name={icons.chevron_right}/></span>
       <div class="signs {@direction.name}">
         for column, spot in game.current.tablet.row(line) key column { <Sign spot={spot}/> }
       </div>
     }
-    if not @is_done { <div class="soil"></div> }
+    if @is_open or not @is_uncovered { <div class="soil"></div> }
   </div>
 }
 
