@@ -1,0 +1,96 @@
+// Finds the words that a question can offer. A word is what lies between spaces, less any
+// punctuation at its ends.
+import ./alphabet { is_letter }
+import ./targets { Line, runs_forward }
+
+const fewest_letters = 4
+
+pub type Word = List<Char>
+
+// Whether some signs were cut from a longer text in the middle of a word, at either end.
+pub data Cuts { at_start: Bool = false, at_end: Bool = false }
+
+pub fn can_be_offered(word: [Char]) -> Bool {
+  claim result == (word.size >= 4 and every sign in word { sign is 'A'..='Z' })
+
+  word.size >= fewest_letters and word.all(is_letter)
+}
+
+// Even inside a longer word.
+pub fn appears_in(word: [Char], signs: [Char]) -> Bool {
+  claim result
+    == any start in 0..=signs.size - word.size { signs[start..start + word.size] == word }
+
+  for start in 0..=signs.size - word.size {
+    if signs[start..start + word.size] == word { return true }
+  }
+
+  false
+}
+
+fn is_punctuation(sign: Char) -> Bool { not (sign == ' ' or is_letter(sign) or sign.is_digit()) }
+
+// Whether a letter just after these signs would belong to a word that has already begun.
+pub fn ends_mid_word(signs: [Char], starts_mid_word: Bool) -> Bool {
+  last = signs.last_where(sign => not is_punctuation(sign)) else return starts_mid_word
+  last != ' '
+}
+
+// Whether a letter just before these signs would belong to a word that isn't over.
+pub fn carries_on_word(signs: [Char], is_carried_on: Bool) -> Bool {
+  first = signs.first_where(sign => not is_punctuation(sign)) else return is_carried_on
+  first != ' '
+}
+
+// The words that lie whole among these signs and can be offered, with any repeats.
+pub fn whole_words(signs: [Char], cuts: Cuts) -> List<Word> {
+  claim every word in result { can_be_offered(word) and appears_in(word, signs) }
+
+  var words = List<Word>()
+  for start, sign in signs {
+    if not is_letter(sign) or ends_mid_word(signs[..start], cuts.at_start) { continue }
+    end = start + (signs[start..].find_where(next => not is_letter(next)) else signs.size - start)
+    if can_be_offered(signs[start..end]) and not carries_on_word(signs[end..], cuts.at_end) {
+      words.push(signs[start..end].list())
+    }
+  }
+
+  words
+}
+
+// Whether the word is on a forward line, or else on a return line.
+pub fn appears_going(word: [Char], lines: [Line], is_forward: Bool) -> Bool {
+  claim result
+    == any number, line in lines { (number % 2 == 0) == is_forward and appears_in(word, line) }
+
+  for number, line in lines {
+    if runs_forward(number) == is_forward and appears_in(word, line) { return true }
+  }
+
+  false
+}
+
+// The words that can be known only by reading the forward lines, or else the return lines.
+pub fn askable(lines: [Line], cuts: Cuts, is_forward: Bool) -> List<Word> {
+  claim result.all_distinct(word => word)
+  claim every word in result {
+    can_be_offered(word)
+      and appears_going(word, lines, is_forward)
+      and not appears_going(word, lines, not is_forward)
+  }
+
+  var words = List<Word>()
+  for number, line in lines {
+    if runs_forward(number) != is_forward { continue }
+    line_cuts = Cuts {
+      at_start: ends_mid_word(lines[..number].flatten(), cuts.at_start),
+      at_end: carries_on_word(lines[number + 1..].flatten(), cuts.at_end),
+    }
+
+    for word in whole_words(line, line_cuts) {
+      if not appears_going(word, lines, not is_forward) { words.push_unique(word) }
+    }
+  }
+
+  words
+}
