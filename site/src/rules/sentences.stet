@@ -2,6 +2,7 @@
 // would seldom put to the test.
 import random { Rng }
 import ./tablet { Slab }
+import ./words { Cuts, Word, whole_words }
 import ./wrap { wrap }
 
 const traits: List<Text> = [
@@ -29,6 +30,15 @@ const settings: List<Text> = [
   "BEFORE DAWN", "AT THE MARKET", "IN THE MAZE", "BY THE QUARRY", "AFTER THE FLOOD", "AT DUSK",
   "NEAR THE BRIDGE", "FOR A JOKE", "ON THE QUAY", "IN SPRING",
 ]
+
+// The longer words that `sentence` puts round those phrases.
+const framing: List<Text> = ["NEVER", "LEND", "BRING", "SANG"]
+
+// Every word of these sentences that a question can offer.
+pub const vocabulary: List<Word> = whole_words(
+  (traits + actors + deeds + things + settings + framing).join(" ").char_list(),
+  Cuts {},
+)
 
 // Whole sentences that fill the slab's rows. If many tries all run over, the last is used anyway.
 pub fn compose(slab: Slab, edit rng: Rng) -> List<Char> {

@@ -18,3 +18,12 @@ test "a phrase is repeated only when all have been used" {
   expect pick(["OX", "KING", "QUAIL"], "THE OX AND THE QUAIL", edit rng) == "KING"
   expect pick(["OX"], "THE OX", edit rng) == "OX"
 }
+
+test "the vocabulary is just the words that the sentences use" {
+  var rng = random.new(1), used = Set<Word>()
+  for _ in 0..500 {
+    used.extend(whole_words(sentence("", edit rng).char_list(), Cuts {}))
+  }
+
+  expect used.keys().sorted() == vocabulary.sorted()
+}
