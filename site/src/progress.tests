@@ -36,7 +36,7 @@ fn open_progress(played: [Score]) -> BrowserTab {
 
 test "the bars compare speed and misses in each direction" {
   tab = open_progress(three_tablets)
-  expect tab.is_visible("Your mirror reading has gone from 100 to 200 letters a minute")
+  expect tab.is_visible("You read mirror writing at 133 letters a minute")
   expect tab.texts(css(".speeds .label")) == ["Forward", "Mirrored", "Upside down"]
   expect tab.texts(css(".speeds .figure")) == ["255", "133", "80"]
   expect tab.texts(css(".misses .figure")) == ["1 of 7", "4 of 5", "1 of 2"]
@@ -73,7 +73,7 @@ test "old tablets drop out of the charts" {
   expect tab.texts(css(".speeds .figure")) == ["360", "200"]
   expect tab.texts(css(".trend .tablet")).last() == "22"
   expect tab.count(css(".series.forward circle")) == 20
-  expect tab.is_visible("Your mirror reading has gone from 100 to 200 letters a minute")
+  expect tab.is_visible("Your mirror reading has gone from 150 to 200 letters a minute")
   expect tab.is_visible("You hardly notice a reversed N")
 }
 

@@ -2,7 +2,7 @@
 import json { Json }
 import ./shapes { Direction, lopsided_letters }
 import ./tablet { ReturnWay }
-import ./tally { Tally, is_total, percent, total }
+import ./tally { Tally, is_speed_of, is_total, percent, total }
 import ./targets { runs_forward }
 
 part proofs/history
@@ -11,6 +11,9 @@ part proofs/history
 pub const charted_tablets = 20
 
 pub const tablets_before_inverted = 3
+
+// The headline compares this many at each end, since one against one would be mostly chance.
+const compared_tablets = 3
 
 pub data Score { return_way: ReturnWay, forward: Tally, back: Tally }
 
@@ -55,6 +58,52 @@ pub fn going(scores: [Score], direction: Direction) -> Tally {
   claim is_total(result, scores.map(score => score.going(direction)))
 
   total(scores.map(score => score.going(direction)))
+}
+
+// One direction's tallies, from the tablets on which none of its answers was wrong.
+fn counted(scores: [Score], direction: Direction) -> List<Tally> {
+  scores.map(score => score.going(direction)).filter(tally => tally.wrong_answers == 0)
+}
+
+// The speed that Progress gives for a direction.
+pub fn counted_speed(scores: [Score], direction: Direction) -> Int? {
+  spec tallies = scores.map(score => score.going(direction)).filter(it => it.wrong_answers == 0)
+  claim is_speed_of(result, tallies)
+
+  total(counted(scores, direction)).speed()
+}
+
+// What can be said of the player's mirror reading.
+pub type Headline = untimed | unconfirmed | speed(Int) | change(from: Int, to: Int)
+
+pub fn headline(scores: [Score]) -> Headline {
+  spec timed =
+    scores.map(score => score.going(:mirrored)).filter(it => it.letters > 0 and it.ms > 0)
+  spec counting = timed.filter(it => it.wrong_answers == 0)
+  claim match result {
+    :untimed => timed.is_empty()
+    :unconfirmed => counting.is_empty() and not timed.is_empty()
+    :speed(speed) => 1 <= counting.size < 6 and is_speed_of(speed, counting)
+    :change(from, to) => counting.size >= 6
+      and is_speed_of(from, counting[..3])
+      and is_speed_of(to, counting[counting.size - 3..])
+  }
+
+  tallies = counted(scores, :mirrored).filter(tally => tally.speed() is not none)
+  if tallies.is_empty() {
+    is_any_timed = scores.any(score => score.going(:mirrored).speed() is not none)
+    return if is_any_timed { :unconfirmed } else { :untimed }
+  }
+
+  if tallies.size < 2 * compared_tablets { return :speed(pooled_speed(tallies)) }
+  :change(
+    pooled_speed(tallies.first_items(compared_tablets)),
+    pooled_speed(tallies.last_items(compared_tablets)),
+  )
+}
+
+fn pooled_speed(timed: [Tally]) -> Int {
+  total(timed).speed() else panic("each of these has a speed")
 }
 
 pub fn directions(scores: [Score]) -> List<Direction> {

@@ -9,6 +9,9 @@ pub data Tally {
   found: List<Char> = [],
   missed: List<Char> = [],
   false_taps: Size = 0,
+  // The answers to the questions on these lines' words. Older tablets were saved with none.
+  right_answers: Size = 0,
+  wrong_answers: Size = 0,
 }
 
 pub Tally is Json
@@ -19,6 +22,8 @@ pub spec fn is_total(whole: Tally, parts: [Tally]) -> Bool {
     and whole.found == parts.flat_map(part => part.found)
     and whole.missed == parts.flat_map(part => part.missed)
     and whole.false_taps == parts.sum(part => Int(part.false_taps))
+    and whole.right_answers == parts.sum(part => Int(part.right_answers))
+    and whole.wrong_answers == parts.sum(part => Int(part.wrong_answers))
 }
 
 pub fn total(tallies: [Tally]) -> Tally {
@@ -28,14 +33,31 @@ pub fn total(tallies: [Tally]) -> Tally {
     found: tallies.flat_map(tally => tally.found),
     missed: tallies.flat_map(tally => tally.missed),
     false_taps: tallies.sum(tally => Int(tally.false_taps)),
+    right_answers: tallies.sum(tally => Int(tally.right_answers)),
+    wrong_answers: tallies.sum(tally => Int(tally.wrong_answers)),
   }
 }
 
 pub fn Tally.targets(self) -> Int { @found.size + @missed.size }
 
+pub fn Tally.questions(self) -> Int { @right_answers + @wrong_answers }
+
+// Whether there's a speed here that doesn't count, since the lines may not have been read.
+pub fn Tally.is_unconfirmed(self) -> Bool { @wrong_answers > 0 and @speed() is not none }
+
 // Whether no whole number is closer to `top / bottom`.
 pub spec fn is_nearest(number: Int, top: Int, bottom: Int) -> Bool {
   2 * (number * bottom - top).abs() <= bottom
+}
+
+// Whether this is all these tallies' letters over all their time.
+pub spec fn is_speed_of(speed: Int?, tallies: [Tally]) -> Bool {
+  (letters, ms) = (tallies.sum(tally => Int(tally.letters)), tallies.sum(tally => Int(tally.ms)))
+  if speed is some(number) {
+    letters > 0 and ms > 0 and is_nearest(number, letters * 60_000, ms)
+  } else {
+    letters == 0 or ms == 0
+  }
 }
 
 // In letters a minute, or none if no letter was timed.
@@ -56,7 +78,12 @@ pub fn Tally.percent_missed(self) -> Int? {
 }
 
 // This speed, as a percentage of the other's.
-pub fn Tally.pace_against(self, other: Tally) -> Int? { percent(try @speed(), try other.speed()) }
+pub fn Tally.pace_against(self, other: Tally) -> Int? {
+  claim if @wrong_answers > 0 or other.wrong_answers > 0 { result is none }
+
+  if @is_unconfirmed() or other.is_unconfirmed() { return none }
+  percent(try @speed(), try other.speed())
+}
 
 pub fn percent(part: Int, whole: Int) -> Int? { rounded_ratio(part * 100, whole) }
 

@@ -7,3 +7,9 @@ expect Tally { letters: 10, ms: 4000 }.pace_against(Tally { letters: 10, ms: 100
 
 // A total's speed is all the letters over all the time, and not the mean of the speeds.
 expect total([Tally { letters: 10, ms: 1000 }, Tally { letters: 10, ms: 9000 }]).speed() == 120
+
+test "there's no pace if either speed is unconfirmed" {
+  (known, guessed) =
+    (Tally { letters: 9, ms: 1000 }, Tally { letters: 9, ms: 1000, wrong_answers: 1 })
+  expect known.pace_against(guessed) is none and guessed.pace_against(known) is none
+}

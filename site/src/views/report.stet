@@ -37,9 +37,10 @@ pub view Report(on.play) {
 }
 
 fn headline(scores: [Score]) -> Text {
-  match scores.filter_map(score => score.going(:mirrored).speed()) {
-    [] => "No mirrored line has been timed yet"
-    [only] => "You read mirror writing at {only} letters a minute"
-    [first, .., latest] => "Your mirror reading has gone from {first} to {latest} letters a minute"
+  match history.headline(scores) {
+    :untimed => "No mirrored line has been timed yet"
+    :unconfirmed => "No mirrored speed has been confirmed yet"
+    :speed(speed) => "You read mirror writing at {speed} letters a minute"
+    :change(from, to) => "Your mirror reading has gone from {from} to {to} letters a minute"
   }
 }
