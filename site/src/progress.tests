@@ -67,6 +67,65 @@ test "the scale has room for a return line that's faster than any forward one" {
   expect tab.attribute(css(".speeds .forward rect"), "width") == "40"
 }
 
+fn answered(score: Score, forward: (Size, Size), back: (Size, Size)) -> Score {
+  Score {
+    ..score,
+    forward: Tally { ..score.forward, right_answers: forward.0, wrong_answers: forward.1 },
+    back: Tally { ..score.back, right_answers: back.0, wrong_answers: back.1 },
+  }
+}
+
+// The second's mirrored speed is unconfirmed, and so is the third's forward speed.
+const quizzed: List<Score> = [
+  answered(three_tablets[0], (2, 0), (2, 0)),
+  answered(Score { ..three_tablets[0], back: lines(50, 8, "E", "NZ") }, (2, 0), (1, 1)),
+  answered(three_tablets[2], (0, 1), (1, 0)),
+  three_tablets[1],
+]
+
+test "an unconfirmed speed is left out of the bars and the headline, but its misses count" {
+  tab = open_progress(quizzed)
+  expect tab.is_visible("You read mirror writing at 133 letters a minute")
+  expect tab.texts(css(".speeds .figure")) == ["240", "133", "80"]
+  expect tab.attribute(css(".speeds .forward rect"), "width") == "100"
+  expect tab.texts(css(".misses .figure")) == ["1 of 10", "6 of 8", "1 of 2"]
+  expect tab.texts(css(".words .figure")) == ["4 of 5", "4 of 5", "–"]
+  expect tab.attribute(css(".words .mirrored rect"), "width") == "80"
+}
+
+test "an unconfirmed speed is a hollow dot that the line passes by, and the table marks it" {
+  tab = open_progress(quizzed)
+  hollow = css(".series.mirrored .hollow")
+  expect ["cx", "cy", "data-tip"].filter_map(name => tab.attribute(hollow, name))
+    == ["37.5%", "6.3%", "Mirrored: 375, unconfirmed"]
+  segment = css(".series.mirrored line:last-of-type")
+  expect ["x1", "y1", "x2", "y2"].filter_map(name => tab.attribute(segment, name))
+    == ["12.5%", "75.0%", "62.5%", "50.0%"]
+  expect tab.count(css(".series .hollow")) == 2 and tab.count(css(".series circle")) == 8
+  expect tab.texts(css(".trend li")).last() == "Unconfirmed: a word was missed"
+  expect tab.texts(css("tbody tr > *")).chunks(8).map(row => row.join(" | ")) == [
+    "4 | Upside down | 180 | 80 | 2 | 2 | 3 | –",
+    "3 | Mirrored | 360 unconfirmed | 200 | 3 | 1 | 0 | 1 of 2",
+    "2 | Mirrored | 300 | 375 unconfirmed | 4 | 2 | 0 | 3 of 4",
+    "1 | Mirrored | 300 | 100 | 3 | 3 | 1 | 4 of 4",
+  ]
+}
+
+test "the table's last column is in view at every width" {
+  set_time_limit(120s)
+  tab = open_progress(quizzed)
+  for width in [320, 769, 800, 896, 991, 992, 1280] {
+    tab.resize(width, 800)
+    (panel, words) = (tab.bounding_box(css(".panel > header")), css("tbody tr > :last-child"))
+    expect tab.bounding_boxes(words).all(cell => cell.x + cell.width < panel.x + panel.width + 1.0)
+  }
+}
+
+test "the words chart covers the last 20 tablets" {
+  tab = open_progress(quizzed[..2] + List.filled(19, quizzed[0]))
+  expect tab.texts(css(".words .figure")) == ["40 of 40", "39 of 40"]
+}
+
 test "old tablets drop out of the charts" {
   tab = open_progress(three_tablets + List.filled(19, three_tablets[2]))
   expect tab.is_visible("The charts cover your last 20 tablets.")
@@ -148,16 +207,16 @@ test "a tablet that's played is saved once, under its own way and with its own f
   tab.reload()
   tab.click("Progress")
   expect tab.texts(css("tbody tr:first-child > *")).join(" | ")
-    == "5 | Upside down | 180 | 40 | 1 | 1 | 2"
+    == "5 | Upside down | 180 | 40 | 1 | 1 | 2 | –"
   expect tab.texts(css(".misses .figure")) == ["1 of 11", "7 of 8", "2 of 3"]
 }
 
 test "the table lists every tablet, newest first" {
   tab = open_progress(three_tablets)
-  expect tab.texts(css("tbody tr > *")).chunks(7).map(row => row.join(" | ")) == [
-    "3 | Mirrored | 360 | 200 | 3 | 1 | 0",
-    "2 | Upside down | 180 | 80 | 2 | 2 | 3",
-    "1 | Mirrored | 300 | 100 | 3 | 3 | 1",
+  expect tab.texts(css("tbody tr > *")).chunks(8).map(row => row.join(" | ")) == [
+    "3 | Mirrored | 360 | 200 | 3 | 1 | 0 | –",
+    "2 | Upside down | 180 | 80 | 2 | 2 | 3 | –",
+    "1 | Mirrored | 300 | 100 | 3 | 3 | 1 | –",
   ]
 }
 
@@ -210,6 +269,19 @@ const saved_tablet = `{"scores":[{"return_way":"mirrored",`
   + `"forward":{"letters":35,"ms":20000,"found":["E"],"missed":["Z"],"false_taps":1},`
   + `"back":{"letters":26,"ms":21000,"found":[],"missed":["E","Z"],"false_taps":0}}]}`
 
+test "a tablet that was saved before there were questions keeps its speeds, and they count" {
+  tab = open_blank_tab()
+  tab.store(:local, "ox-plows.scores", saved_tablet.replace("21000", "26000"))
+  tab.visit("/")
+  tab.click("Progress")
+  expect tab.is_visible("You read mirror writing at 60 letters a minute")
+    and not tab.is_visible(afresh)
+  expect tab.texts(css(".speeds .figure")) == ["105", "60"]
+  expect tab.texts(css(".words .figure")) == ["–", "–"]
+  expect tab.count(css(".series circle")) == 2 and tab.count(css(".hollow")) == 0
+  expect tab.texts(css("tbody tr > *")).join(" | ") == "1 | Mirrored | 105 | 60 | 1 | 3 | 1 | –"
+}
+
 test "however saved progress is damaged, it either opens or the player is told" {
   set_time_limit(120s)
   cuts = List.filled_by(saved_tablet.size / 16, n => "{saved_tablet.first_bytes(n * 16)}")
@@ -225,7 +297,7 @@ test "however saved progress is damaged, it either opens or the player is told" 
   tab.visit("/")
   expect tab.is_visible("Tablet 2") and not tab.is_visible(afresh)
   tab.click("Progress")
-  expect tab.texts(css("tbody tr > *")).join(" | ") == "1 | Mirrored | 105 | 74 | 1 | 3 | 1"
+  expect tab.texts(css("tbody tr > *")).join(" | ") == "1 | Mirrored | 105 | 74 | 1 | 3 | 1 | –"
 }
 
 test "the message goes with the first tablet, even if that can't be saved" {

@@ -6,7 +6,7 @@ import ../game
 import ../progress
 import ../rules/history { Score }
 import ../rules/tally { total }
-import ./figures { or_dash }
+import ./figures { Unconfirmed, or_dash, out_of }
 
 pub data Entry {
   number: Int,
@@ -16,6 +16,10 @@ pub data Entry {
   found: Int,
   missed: Int,
   false_taps: Int,
+  right_answers: Int?,
+  questions: Int,
+  is_forward_unconfirmed: Bool,
+  is_return_unconfirmed: Bool,
 }
 
 pub Entry is fields.Fields
@@ -30,6 +34,10 @@ fn entry(number: Int, score: Score) -> Entry {
     found: all.found.size,
     missed: all.missed.size,
     false_taps: all.false_taps,
+    right_answers: if all.questions() > 0 { all.right_answers } else { none },
+    questions: all.questions(),
+    is_forward_unconfirmed: score.forward.is_unconfirmed(),
+    is_return_unconfirmed: score.back.is_unconfirmed(),
   }
 }
 
@@ -53,6 +61,7 @@ pub view Ledger() {
     data_table.column("found", "Found", numeric: true),
     data_table.column("missed", "Missed", numeric: true),
     data_table.column("false_taps", "False taps", numeric: true),
+    data_table.column("right_answers", "Words", numeric: true),
   ]
   live table = data_table.table(@entries, row => "{row.number}", @columns, default_sort: "-number")
 
@@ -63,11 +72,16 @@ pub view Ledger() {
   <data_table.Table table={@table} label="Every tablet" class="ledger">
     view cell(row, field) {
       match field {
-        "forward_speed" => "{or_dash(row.forward_speed)}"
-        "return_speed" => "{or_dash(row.return_speed)}"
+        "forward_speed" => <Speed speed={row.forward_speed} is_unconfirmed={row.is_forward_unconfirmed}/>
+        "return_speed" => <Speed speed={row.return_speed} is_unconfirmed={row.is_return_unconfirmed}/>
+        "right_answers" => "{out_of(row.right_answers else 0, row.questions)}"
         else => "{@table.cell_text(row, field)}"
       }
     }
   </data_table.Table>
   if @table.page_count > 1 { <data_table.Footer table={@table}/> }
+}
+
+view Speed(speed: Int?, is_unconfirmed: Bool) {
+  <span>{or_dash(speed)} if is_unconfirmed { <Unconfirmed/> }</span>
 }

@@ -6,13 +6,14 @@
 h2, p { margin: 0 }
 
 .panel {
+  --panel: light-dark(#fffcf5, #241e18);
   display: grid;
   grid-template-columns: minmax(0, 1fr);
   gap: 1.25rem;
   padding: clamp(0.9rem, 2vw, 1.4rem);
   border: 1px solid #8a6d4533;
   border-radius: 14px;
-  background: light-dark(#fffcf5, #241e18);
+  background: var(--panel);
 }
 
 .fallow { justify-items: center; padding-block: 4rem; text-align: center }

@@ -42,5 +42,5 @@ pub view Result() {
       </button>
     }
   </div>
-  <Comparison scores={[@score]}/>
+  <Comparison scores={[@score]} is_result={true}/>
 }

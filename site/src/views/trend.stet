@@ -5,12 +5,14 @@ import ../rules/shapes { Direction }
 
 const steps = 4
 
-data Dot { key index: Int, speed: Int }
+data Dot { key index: Int, speed: Int, is_unconfirmed: Bool }
 
 fn dots(scores: [Score], direction: Direction) -> List<Dot> {
   var found = List<Dot>()
   for index, score in scores {
-    if score.going(direction).speed() is some(speed) { found.push(Dot { index, speed }) }
+    tally = score.going(direction)
+    speed = tally.speed() else continue
+    found.push(Dot { index, speed, is_unconfirmed: tally.is_unconfirmed() })
   }
 
   found
@@ -31,12 +33,14 @@ fn top_of_scale(scores: [Score]) -> Int {
 // `first_number` is the number of the first of these tablets.
 pub view Trend(scores: [Score], first_number: Int) {
   live top = top_of_scale(scores)
+  live has_hollow_dot = scores.any(it => it.forward.is_unconfirmed() or it.back.is_unconfirmed())
 
   <section class="trend">
     <header>
       <h3>"Tablet by tablet " <small>"letters a minute"</small></h3>
       <ul>
         for direction in directions(scores) { <li class={direction.name}>{direction.label}</li> }
+        if @has_hollow_dot { <li class="hollow">"Unconfirmed: a word was missed"</li> }
       </ul>
     </header>
     <svg role="img" aria-label="Speed on each tablet. The table below has the same figures.">
@@ -61,13 +65,23 @@ pub view Trend(scores: [Score], first_number: Int) {
 
 view Series(scores: [Score], direction: Direction, top: Int) {
   live all = dots(scores, direction)
+  live solid = @all.filter(dot => not dot.is_unconfirmed)
 
   <g class="series {direction.name}">
-    for i, dot in @all {
-      before = @all[max(i - 1, 0)]
+    for i, dot in @solid {
+      before = @solid[max(i - 1, 0)]
       (x, y) = (across(dot.index, scores.size), down(dot.speed, top))
       <line x1={across(before.index, scores.size)} y1={down(before.speed, top)} x2={x} y2={y}/>
       <circle cx={x} cy={y} r="4.5" data-tip="{direction.label}: {dot.speed}"/>
+    }
+    for dot in @all.filter(dot => dot.is_unconfirmed) {
+      <circle
+        class="hollow"
+        cx={across(dot.index, scores.size)}
+        cy={down(dot.speed, top)}
+        r="4.5"
+        data-tip="{direction.label}: {dot.speed}, unconfirmed"
+      />
     }
   </g>
 }
