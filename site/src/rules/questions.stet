@@ -12,6 +12,9 @@ import ./wrap { joined }
 const most_each_way = 2
 const choices_offered = 4
 
+// Which of a question's choices, counting from 0.
+pub type Place = Int where 0 <= it < choices_offered
+
 // The right choice is `word`, which is on a forward line or else on a return line.
 pub data Question { word: Word, is_forward: Bool, choices: List<Word> }
 

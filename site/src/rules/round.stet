@@ -2,9 +2,12 @@
 // clock of its own. Every `now` is in milliseconds, on a clock that never goes back.
 import ./alphabet { is_letter }
 import ./history { Score, every_other }
+import ./questions { Place, Question, are_fair, asked_going }
 import ./tablet { Tablet, directions_get_equal_numbers }
 import ./tally { Tally }
 import ./targets { Spot }
+import ./words { Word, appears_in }
+import ./wrap { joined }
 
 part proofs/round
 
@@ -12,12 +15,16 @@ part proofs/round
 // skip a line.
 pub const crossing_ms = 600
 
-pub type Phase = ready | reading(since: Int) | paused | finished
+pub type Phase = ready | reading(since: Int) | paused | asking | finished
 
 pub type Mark = plain | found | missed | mistaken
 
+pub data Answer { question: Question, is_right: Bool }
+
 pub type Round {
   pub readonly tablet: Tablet,
+  pub readonly questions: List<Question>,
+  pub readonly answers: List<Answer> = [],
   pub readonly phase: Phase = :ready,
   taps: List<Spot> = [],
   finished_ms: List<Int> = [],
@@ -27,7 +34,18 @@ pub type Round {
   pub readonly untimed: Set<Int> = Set(),
 }
   claim @finished_ms.size <= @tablet.lines.size
-  claim (@phase == :finished) == (@finished_ms.size == @tablet.lines.size)
+  claim (@phase is :asking | :finished) == (@finished_ms.size == @tablet.lines.size)
+  claim are_fair(@questions, @tablet.lines)
+  // The questions come in order after the last line, and the last answer finishes the tablet.
+  claim @questions.starts_with(@answers.map(answer => answer.question))
+  claim match @phase {
+    :asking => @answers.size < @questions.size
+    :finished => @answers.size == @questions.size
+    else => @answers.is_empty()
+  }
+  claim every method {
+    @questions == old @questions and @answers.starts_with(old @answers)
+  }
   claim every spot in @taps { spot.line <= @finished_ms.size }
   claim every line in @untimed { 0 <= line < @tablet.lines.size }
   // Nothing changes the tablet, or the time or marks of a line that's finished.
@@ -65,8 +83,10 @@ spec fn no_clock_jumps(before: Round, after: Round, now: Int) -> Bool {
   every line: Int { after.clock(line, now) == before.clock(line, now) }
 }
 
-pub fn Round.new(take tablet: Tablet) -> Round {
+pub fn Round.new(take tablet: Tablet, take questions: List<Question> = []) -> Round {
   require not tablet.lines.is_empty()
+  proved require are_fair(questions, tablet.lines)
+  claim result.questions == questions
   claim identical(result.tablet, tablet) and result.phase == :ready and result.line() == 0
   claim every line: Int {
     every now: Int { result.clock(line, now) == 0 }
@@ -74,14 +94,14 @@ pub fn Round.new(take tablet: Tablet) -> Round {
 
   claim result.taps.is_empty() and result.untimed.is_empty()
 
-  Round { tablet }
+  Round { tablet, questions }
 }
 
 // The line that the player has got to, which is also the number of lines finished.
 pub fn Round.line(self) -> Int { @finished_ms.size }
 
 pub fn Round.is_open(self, line: Int) -> Bool {
-  claim if @phase is :ready | :paused | :finished {
+  claim if @phase is :ready | :paused | :asking | :finished {
     not result
   } else {
     result == (line == @finished_ms.size)
@@ -102,9 +122,9 @@ pub fn Round.is_uncovered(self, line: Int) -> Bool {
 pub fn Round.is_timed(self, line: Int) -> Bool { not @untimed.has(line) }
 
 pub fn Round.resume(edit self, now: Int) {
-  claim old @phase == :finished or @is_open((old self).line())
+  claim old @phase is :asking | :finished or @is_open((old self).line())
   claim no_clock_jumps(old self, self, now) and @taps == old @taps
-  claim if old @phase is :reading(_) | :finished { identical(self, old self) }
+  claim if old @phase is :reading(_) | :asking | :finished { identical(self, old self) }
 
   if @phase is :ready | :paused { @phase = :reading(now) }
 }
@@ -143,24 +163,66 @@ pub fn Round.tap(edit self, spot: Spot) {
   if @is_open(spot.line) { @taps.push_unique(spot) }
 }
 
-// Closes the open line and opens the next. Returns true if this turn finished the tablet.
+// Closes the open line, and opens the next or starts the questions. Returns true if this turn
+// finished the tablet, as the last does if there are none.
 pub fn Round.turn(edit self, now: Int) -> Bool {
   claim result == (@phase == :finished and old @phase != :finished)
   claim if old @phase is :reading(since) and now - since >= crossing_ms {
-    @line() == (old self).line() + 1 and (@phase == :finished or @is_open(@line()))
+    @line() == (old self).line() + 1 and (@line() == @tablet.lines.size or @is_open(@line()))
   } else {
     identical(self, old self)
   }
 
   claim no_clock_jumps(old self, self, now) and @taps == old @taps
-  claim identical(@untimed, old @untimed)
+  claim identical(@untimed, old @untimed) and @answers == old @answers
 
   :reading(since) = @phase else return false
   if now - since < crossing_ms { return false }
   @finished_ms.push(@banked_ms + now - since)
   @banked_ms = 0
-  @phase = if @finished_ms.size == @tablet.lines.size { :finished } else { :reading(now) }
+  @phase = if @finished_ms.size < @tablet.lines.size {
+    :reading(now)
+  } else if @questions.is_empty() {
+    :finished
+  } else {
+    :asking
+  }
+
   @phase == :finished
+}
+
+// The question that's waiting for an answer.
+pub fn Round.question(self) -> read Question? {
+  if @phase == :asking { @questions[@answers.size] } else { none }
+}
+
+// Takes the choice in this place, or none for "I don't know". Returns true if this answer finished
+// the tablet.
+pub fn Round.answer(edit self, place: Place?) -> Bool {
+  claim result == (@phase == :finished and old @phase != :finished)
+  claim identical(self, Round { ..old self, answers: @answers, phase: @phase })
+
+  // An answer is right just if it names a word that's on the tablet.
+  claim if old @phase == :asking {
+    question = @questions[(old @answers).size]
+    is_right = place is some(at) and appears_in(question.choices[at], joined(@tablet.lines))
+    @answers == old @answers + [Answer { question, is_right }]
+  } else {
+    identical(self, old self)
+  }
+
+  question = @question() else return false
+  is_right = place is some(at) and question.choices[at] == question.word
+  @answers.push(Answer { question, is_right })
+  if @answers.size == @questions.size { @phase = :finished }
+  @phase == :finished
+}
+
+// The words that were asked about and not known, from the forward lines or else the return lines.
+pub fn Round.missed_words(self, is_forward: Bool) -> List<Word> {
+  @answers
+    .filter(answer => answer.question.is_forward == is_forward and not answer.is_right)
+    .map(answer => answer.question.word)
 }
 
 pub fn Round.mark(self, spot: Spot) -> Mark {
@@ -221,7 +283,13 @@ pub spec fn Round.is_tally_of(self, tally: Tally, line: Int) -> Bool {
     and @is_clocked(tally, if @is_timed(line) { [line] } else { [] })
 }
 
-// The finished lines, added up by their direction.
+pub spec fn Round.has_answers_of(self, tally: Tally, is_forward: Bool) -> Bool {
+  given = @answers.filter(answer => answer.question.is_forward == is_forward)
+  tally.right_answers == given.count(answer => answer.is_right)
+    and tally.wrong_answers == given.count(answer => not answer.is_right)
+}
+
+// The finished lines and the answers, added up by their direction.
 pub fn Round.score(self) -> Score {
   spec done = @finished_ms.size
   claim result.return_way == @tablet.return_way
@@ -229,6 +297,11 @@ pub fn Round.score(self) -> Score {
   claim @is_counted(result.back, @tablet.signs_above(done, false))
   claim @is_clocked(result.forward, @timed_above(done, true))
   claim @is_clocked(result.back, @timed_above(done, false))
+  claim @has_answers_of(result.forward, true) and @has_answers_of(result.back, false)
+  claim if @phase == :finished {
+    result.forward.questions() == asked_going(@questions, true)
+      and result.back.questions() == result.forward.questions()
+  }
 
   // Finds and misses add up to the targets, so the charts compare the same number each way.
   claim if @phase == :finished {
@@ -240,7 +313,21 @@ pub fn Round.score(self) -> Score {
   proof lines_add_up(self, tallies, false)
   proof each_target_is_found_or_missed(self, true)
   proof each_target_is_found_or_missed(self, false)
-  Score.from_lines(tallies, @tablet.return_way)
+  lines = Score.from_lines(tallies, @tablet.return_way)
+  Score {
+    ..lines,
+    forward: @with_answers(lines.forward, true),
+    back: @with_answers(lines.back, false),
+  }
+}
+
+fn Round.with_answers(self, tally: Tally, is_forward: Bool) -> Tally {
+  given = @answers.filter(answer => answer.question.is_forward == is_forward)
+  Tally {
+    ..tally,
+    right_answers: given.count(answer => answer.is_right),
+    wrong_answers: given.count(answer => not answer.is_right),
+  }
 }
 
 // One for each line that's finished.

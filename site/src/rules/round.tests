@@ -1,4 +1,6 @@
+import random
 import ./helpers { carved }
+import ./questions
 
 // The two Ns are the only letters here that can be flipped.
 fn started() -> Round {
@@ -68,4 +70,49 @@ test "an idle line keeps its marks, and loses its letters and its time" {
   _ = round.turn(141_000)
   expect round.tallies()
     == [Tally { found: ['N'], false_taps: 1 }, Tally { letters: 4, ms: 2000, missed: ['N'] }]
+}
+
+// Its lines are FIGS, JARS, PLOW and KING, and each is asked about.
+fn with_questions() -> Round {
+  tablet = carved("FIGS JARS PLOW KING")
+  var rng = random.new(1)
+  var round = Round(tablet, questions.for_own_text(tablet.lines, false, [], [], edit rng))
+  round.resume(0)
+  round
+}
+
+test "the questions follow the last turn, under a covered stone, and the last answer finishes" {
+  var round = with_questions()
+  for now in [1000, 2000, 3000, 4000] {
+    expect round.question() is none and not round.answer(0)
+    expect not round.turn(now)
+  }
+
+  for number in 0..4 {
+    round.pause(5000)
+    round.go_idle(70_000)
+    round.resume(80_000)
+    expect not round.turn(90_000) and not round.is_uncovered(0)
+    expect round.question() == round.questions[number]
+    expect round.answer(none) == (number == 3)
+  }
+
+  expect round.is_uncovered(3) and not round.answer(0)
+  expect round.tallies().map(line => line.ms) == [1000, 1000, 1000, 1000]
+}
+
+test "a wrong word or no word counts against its own direction alone" {
+  var round = with_questions()
+  for now in [1000, 2000, 3000, 4000] { _ = round.turn(now) }
+  (missed, is_guess) = ("KING".char_list(), each(true, false))
+  while round.question() is some(question) {
+    is_known = question.word != missed
+    place = question.choices.find_where(choice => (choice == question.word) == is_known)
+    _ = round.answer(if is_known or is_guess { Place.of(place else -1) } else { none })
+  }
+
+  score = round.score()
+  expect [score.forward, score.back].map(it => (it.right_answers, it.wrong_answers))
+    == [(2, 0), (1, 1)]
+  expect round.missed_words(true).is_empty() and round.missed_words(false) == [missed]
 }
