@@ -28,3 +28,20 @@ h3 small { font: 0.8rem var(--font-sans); color: var(--muted-foreground); letter
 .stone .found { color: #14693f }
 .stone .missed { color: #b3261a }
 .stone .mistaken { color: #7d7468 }
+
+/* A card that stands in the field. */
+.placard {
+  z-index: 1;
+  place-self: center;
+  display: grid;
+  gap: 1rem;
+  justify-items: center;
+  width: min(31rem, 100% - 1.5rem);
+  padding: clamp(1rem, 3cqw, 1.75rem);
+  border-radius: 14px;
+  text-align: center;
+  background: light-dark(#fffbf2, #241e18);
+  box-shadow: 0 12px 40px #0008;
+}
+
+.placard .kicker { margin-bottom: -0.8rem; font-weight: 600; color: var(--primary-text) }

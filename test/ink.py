@@ -85,7 +85,7 @@ def check_the_table_has_a_margin(size):
 def check_every_sign_shows(size, turns):
     steps = (
         'paste_in(tab, "The lazy ox, it seems. Buried six jars"); tab.click("Start plowing"); '
-        f"for _ in 0..{turns} {{ turn_after(tab, 1s) }}"
+        f"for _ in 0..{turns} {{ turn_after(tab, 1s) }}; shrug(tab)"
     )
     picture, signs = photograph(size, steps, ".sign")
     for sign in signs:
@@ -96,7 +96,7 @@ def check_every_sign_shows(size, turns):
 def check_just_the_missed_are_ringed(size):
     steps = (
         'paste_in(tab, "Hello world"); tab.click("Start plowing"); '
-        "for _ in 0..2 { turn_after(tab, 1s) }"
+        "for _ in 0..2 { turn_after(tab, 1s) }; shrug(tab)"
     )
     flipped = ".sign[aria-label='L, missed']"
     picture, missed, signs = photograph(size, steps, flipped, ".sign")

@@ -19,7 +19,7 @@ claim never uses Storage.set except [
   bookmark.keep_unread,
 ]
 
-claim never uses progress.add except [game.turn]
+claim never uses progress.add except [game.turn, game.answer]
 claim never uses progress.erase except [game.start_over]
 
 // Neither progress nor the player's own text is thrown away without a yes.

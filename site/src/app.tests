@@ -1,5 +1,5 @@
 import test_tabs { BrowserTab, becomes_true, css, open_tab, wait }
-import ./player { look, open_at, paste_in, skim, turn_after }
+import ./player { look, open_at, paste_in, shrug, skim, turn_after }
 import ./rules/shapes { Direction }
 
 with test_tabs
@@ -21,6 +21,7 @@ test "a made-up tablet draws the same flipped letters in each direction, and eac
     turn_after(tab, 2s)
   }
 
+  shrug(tab)
   expect forward.size >= 3 and forward.sorted() == back.sorted()
   expect tab.count(css(".sign.found")) == forward.size * 2
   expect tab.count(css(".sign.missed, .sign.mistaken")) == 0
@@ -188,6 +189,10 @@ test "two tabs that play at once each have their tablet saved, once" {
     for tab in [first, second] { tab.press("down") }
   }
 
+  for _ in 0..4 {
+    for tab in [first, second] { tab.click("I don't know") }
+  }
+
   first.reload()
   expect first.is_visible("Tablet 3")
 }
@@ -220,6 +225,8 @@ test "a small phone has a one-row header, letters to tap, and the ox always in v
     tab.press("down")
   }
 
+  expect not tab.overflows_horizontally(css("html"))
+  shrug(tab)
   expect not tab.overflows_horizontally(css("html"))
   tab.click("Progress")
   expect tab.is_visible("Every tablet") and not tab.overflows_horizontally(css("html"))

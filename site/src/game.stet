@@ -5,6 +5,7 @@ import ./keys
 import ./progress
 import ./rules/accept { to_text }
 import ./rules/history
+import ./rules/questions { Place }
 import ./rules/round { Round }
 import ./rules/sentences
 import ./rules/tablet { ReturnWay, Slab, Tablet }
@@ -13,9 +14,12 @@ import ./rules/wrap { joined }
 
 const idle_limit = 1m
 
-pub var current = made_up_round(history.next_way(progress.scores))
+pub var current = made_up_round(history.next_way(progress.scores), [])
 pub var is_own_text = false
 pub var uncarved = bookmark.unread.char_list()
+
+// The text of the latest tablet to be started, whose words would be unfair as wrong choices.
+var last_played = List<Char>()
 
 // A tap or an arrow shows that the player is there, even if it changes nothing.
 var moves = 0
@@ -43,10 +47,16 @@ fn carve(edit text: List<Char>, way: ReturnWay) -> Tablet {
   Tablet.carve(edit text, slab(), way, history.blind_spots(progress.recent), edit rng)
 }
 
-fn made_up_round(way: ReturnWay) -> Round {
+fn made_up_round(way: ReturnWay, last_played: [Char]) -> Round {
   var rng = fresh_rng()
   var text = sentences.compose(slab(), edit rng)
-  Round(carve(edit text, way))
+  tablet = carve(edit text, way)
+  Round(tablet, questions.for_made_up(tablet.lines, last_played, edit rng))
+}
+
+fn own_round(tablet: Tablet, rest: [Char]) -> Round {
+  var rng = fresh_rng()
+  Round(tablet, questions.for_own_text(tablet.lines, false, rest, @last_played, edit rng))
 }
 
 // Goes on with the player's own text if there's any left.
@@ -61,7 +71,13 @@ pub fn next_tablet(way: ReturnWay) {
 
   @is_own_text = not @uncarved.is_empty()
   var text = @uncarved
-  @current = if @is_own_text { Round(carve(edit text, way)) } else { made_up_round(way) }
+  @current = if @is_own_text {
+    tablet = carve(edit text, way)
+    own_round(tablet, text)
+  } else {
+    made_up_round(way, @last_played)
+  }
+
   @uncarved = text
 }
 
@@ -84,7 +100,7 @@ pub fn use_own_text(take text: List<Char>) -> Bool {
 
   first = carve(edit text, way)
   if first.pairs.is_empty() { return false }
-  @current = Round(first)
+  @current = own_round(first, text)
   @uncarved = text
   @is_own_text = true
   true
@@ -105,7 +121,10 @@ pub fn start_over() {
   next_tablet(history.next_way([]))
 }
 
-pub fn resume() { @current.resume(now()) }
+pub fn resume() {
+  @last_played = @current.tablet.lines.flatten()
+  @current.resume(now())
+}
 
 pub fn pause() { @current.pause(now()) }
 
@@ -118,6 +137,10 @@ pub fn tap(spot: Spot) {
 
 pub fn turn() {
   if @current.turn(now()) { progress.add(@current.score()) }
+}
+
+pub fn answer(place: Place?) {
+  if @current.answer(place) { progress.add(@current.score()) }
 }
 
 task go_on_from_bookmark {

@@ -1,5 +1,7 @@
 import test_tabs { css, open_tab, role, wait }
-import ./player { furrows, give_up_text, open_at, paste_in, read_tablet, skim, turn_after }
+import ./player {
+  answer_from, furrows, give_up_text, open_at, paste_in, read_tablet, skim, turn_after,
+}
 
 with test_tabs
 
@@ -103,7 +105,8 @@ test "a tablet's figures count each direction's letters, time, finds and false t
   tab = open_tab("/")
 
   // The lines have 18, 18 and 10 letters, and only the two Ns can be flipped.
-  paste_in(tab, "Without a town a youth may wait a month to aim at a mammoth")
+  text = "Without a town a youth may wait a month to aim at a mammoth"
+  paste_in(tab, text)
   tab.click("Start plowing")
   tab.double_click("N")
   tab.click("Y")
@@ -120,6 +123,7 @@ test "a tablet's figures count each direction's letters, time, finds and false t
     and tab.is_visible("Y, false tap")
 
   turn_after(tab, 8s)
+  answer_from(tab, text)
   expect tab.texts(css(".verdict > *")) == [
     "You found 1 of 2",
     "Mirrored, you read at 53% of your forward speed.",

@@ -1,6 +1,6 @@
 // A player for page tests, who knows only what the page draws.
 import json
-import test_tabs { BrowserTab, css, open_blank_tab, wait }
+import test_tabs { BrowserTab, css, open_blank_tab, open_tab, wait }
 import ./rules/history { Score }
 import ./rules/shapes { Direction, outline, shape }
 import ./rules/tablet { ReturnWay }
@@ -49,11 +49,38 @@ pub fn turn_after(tab: BrowserTab, time: Duration) {
   tab.click("Turn the ox")
 }
 
-// Starts the tablet that's waiting, and goes through it without tapping anything.
+pub fn is_asking(tab: BrowserTab) -> Bool { tab.count(css(".question")) > 0 }
+
+pub fn choices(tab: BrowserTab) -> List<Text> { tab.texts(css(".choices span")) }
+
+// The one choice that's in the tablet's text.
+pub fn right_choice(tab: BrowserTab, text: Str) -> Text {
+  (offered, carved) = (choices(tab), text.upper_ascii())
+  [word] = offered.filter(choice => carved.contains(choice)) else {
+    panic("{offered.join(", ")} should have just one word of {carved}")
+  }
+
+  word
+}
+
+// Answers all the questions that are left, as someone who has read this text.
+pub fn answer_from(tab: BrowserTab, text: Str) {
+  while is_asking(tab) { tab.click(right_choice(tab, text)) }
+}
+
+pub fn shrug(tab: BrowserTab) {
+  while is_asking(tab) { tab.click("I don't know") }
+}
+
+// Starts the tablet that's waiting, and finishes it without tapping or knowing anything.
 pub fn skim(tab: BrowserTab) {
   tab.click("Start plowing")
   while tab.count(css(".line.open")) > 0 { turn_after(tab, 1s) }
+  shrug(tab)
 }
+
+// Its lines have 18, 16, 17 and 10 letters.
+pub const four_lines = "The lazy queen buried six jars of figs. The proud judge seized a bronze plow."
 
 // No two parts of this are alike, so a part that's lost or repeated shows.
 pub fn furrows(count: Size) -> Text { List.filled_by(count, n => "FURROW {n + 1}").join(", ") }
@@ -64,12 +91,19 @@ pub fn paste_in(tab: BrowserTab, text: Str) {
   tab.click("Carve it")
 }
 
+pub fn start(text: Str) -> BrowserTab {
+  tab = open_tab("/")
+  paste_in(tab, text)
+  tab.click("Start plowing")
+  tab
+}
+
 pub fn give_up_text(tab: BrowserTab) {
   tab.click("Use made-up sentences")
   tab.click("Drop it")
 }
 
-// Starts the tablet that's waiting, and returns what its strokes spell in plowing order.
+// Starts the tablet that's waiting, finishes it, and returns what its strokes spell in plowing order.
 pub fn read_tablet(tab: BrowserTab, way: ReturnWay) -> Text {
   var spelled = ""
   tab.click("Start plowing")
@@ -81,5 +115,6 @@ pub fn read_tablet(tab: BrowserTab, way: ReturnWay) -> Text {
     turn_after(tab, 1s)
   }
 
+  answer_from(tab, spelled)
   spelled
 }

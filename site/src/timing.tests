@@ -1,21 +1,11 @@
 // Which lines are timed, and for how long.
 import random
-import test_tabs { BrowserTab, css, open_tab, wait }
-import ./player { paste_in, turn_after }
+import test_tabs { BrowserTab, css, wait }
+import ./player { answer_from, four_lines, paste_in, start, turn_after }
 
 with test_tabs
 
 const wont_be_timed = "this line won't be timed"
-
-fn start(text: Str) -> BrowserTab {
-  tab = open_tab("/")
-  paste_in(tab, text)
-  tab.click("Start plowing")
-  tab
-}
-
-// Its lines have 18, 16, 17 and 10 letters.
-const four_lines = "The lazy queen buried six jars of figs. The proud judge seized a bronze plow."
 
 fn let_the_ox_rest(tab: BrowserTab) {
   wait(61s)
@@ -29,6 +19,7 @@ test "a line on which the ox rested counts toward no speed, but its misses count
   turn_after(tab, 1s)
   expect tab.texts(css(".line-speeds .figure")) == ["108", "–"]
   for time in [10s, 20s] { turn_after(tab, time) }
+  answer_from(tab, four_lines)
   expect tab.texts(css(".speeds .figure")) == ["105", "30"]
   expect tab.texts(css(".misses .figure")) == ["2 of 2", "2 of 2"]
   expect tab.texts(css(".verdict p"))
@@ -42,6 +33,7 @@ test "a line on which the ox rested counts toward no speed, but its misses count
 test "stillness of under a minute is timed in full" {
   tab = start(four_lines)
   for time in [10s, 59s, 10s, 20s] { turn_after(tab, time) }
+  answer_from(tab, four_lines)
   expect tab.texts(css(".speeds .figure")) == ["105", "20"]
   expect tab.texts(css(".verdict p")) == ["Mirrored, you read at 19% of your forward speed."]
 }
@@ -56,6 +48,7 @@ test "Pause or leaving the tab, for however long, leaves a line timed" {
   expect not tab.has_text(css(".signpost"), wont_be_timed)
   tab.click("Plow on")
   for time in [3s, 10s, 20s] { turn_after(tab, time) }
+  answer_from(tab, four_lines)
   expect tab.texts(css(".speeds .figure")) == ["105", "60"]
   expect tab.texts(css(".verdict p")) == ["Mirrored, you read at 57% of your forward speed."]
 }
@@ -66,6 +59,7 @@ test "a direction with no timed line has no speed, and the next tablet is timed 
   let_the_ox_rest(tab)
   tab.click(css(".open [aria-label='L']"))
   turn_after(tab, 1s)
+  answer_from(tab, "Hello world")
   expect tab.texts(css(".verdict > *")) == ["You found 1 of 2", "1 line wasn't timed."]
   expect tab.texts(css(".speeds .figure")) == ["60", "–"]
 
@@ -73,11 +67,12 @@ test "a direction with no timed line has no speed, and the next tablet is timed 
   expect tab.is_visible("No mirrored line has been timed yet")
   expect tab.count(css(".series.forward circle")) == 1
   expect tab.count(css(".series.mirrored circle")) == 0
-  expect tab.texts(css("tbody tr > *")).join(" | ") == "1 | Mirrored | 60 | – | 1 | 1 | 0 | –"
+  expect tab.texts(css("tbody tr > *")).join(" | ") == "1 | Mirrored | 60 | – | 1 | 1 | 0 | 2 of 2"
 
   paste_in(tab, "Hello world")
   tab.click("Start plowing")
   for time in [5s, 10s] { turn_after(tab, time) }
+  answer_from(tab, "Hello world")
   expect tab.texts(css(".verdict p")) == ["Mirrored, you read at 50% of your forward speed."]
   tab.click("Progress")
   expect tab.is_visible("You read mirror writing at 30 letters a minute")
@@ -101,11 +96,12 @@ test "the resting card warns of an untimed line, and a tablet may have no timed 
     turn_after(tab, 1s)
   }
 
+  answer_from(tab, "Hello world")
   expect tab.texts(css(".verdict p")) == ["2 lines weren't timed."]
   expect tab.texts(css(".speeds .figure")) == ["–", "–"]
   tab.click("Progress")
   expect tab.is_visible("Every tablet") and tab.count(css(".series circle")) == 0
-  expect tab.texts(css("tbody tr > *")).join(" | ") == "1 | Mirrored | – | – | 0 | 2 | 0 | –"
+  expect tab.texts(css("tbody tr > *")).join(" | ") == "1 | Mirrored | – | – | 0 | 2 | 0 | 2 of 2"
 }
 
 test "a tap or an arrow starts the minute again, even if it changes nothing" {
@@ -175,6 +171,7 @@ test "whatever the player does, a speed is some lines' letters over all their ti
     }
   }
 
+  answer_from(tab, four_lines)
   expect tab.texts(css(".speeds .figure"))
     == [speed_of([lines[0], lines[2]]), speed_of([lines[1], lines[3]])]
 }

@@ -1,6 +1,6 @@
 // These go by where things lie on the screen, which a style can change without touching the markup.
 import test_tabs { BoundingBox, BrowserTab, becomes_true, css, wait }
-import ../player { look, open_at, paste_in, skim, turn_after }
+import ../player { look, open_at, paste_in, shrug, skim, turn_after }
 import ../rules/shapes { Direction }
 
 with test_tabs
@@ -53,6 +53,7 @@ test "each missed letter gets a ring, no other sign does, and nothing moves" {
   tab.click("Start plowing")
   before = tab.bounding_boxes(css("#line-0 .glyph"))
   for _ in 0..2 { turn_after(tab, 1s) }
+  shrug(tab)
   expect tab.bounding_boxes(css("#line-0 .glyph")) == before
 
   // A ring is what lies between a sign's box and its glyph's. test/ink.py sees that it's painted.

@@ -3,6 +3,7 @@ import ../game
 import ../keys
 import ./field { Field }
 import ./figures { Bar, Bars, or_dash }
+import ./question { QuestionCard }
 import ./result { Result }
 import ./signpost { Signpost }
 
@@ -10,9 +11,16 @@ pub view Play() {
   <div class="play">
     <Field>
       if game.current.phase is :ready | :paused { <Signpost/> }
+      if game.current.question() is some(question) { <QuestionCard question={question}/> }
     </Field>
     <aside>
-      if game.current.phase == :finished { <Result/> } else { <Guide/> }
+      match game.current.phase {
+        :finished => <Result/>
+        :asking => <p class="muted">
+          "The questions aren't timed. A direction's speed counts only if you know its words."
+        </p>
+        else => <Guide/>
+      }
     </aside>
   </div>
 }

@@ -22,7 +22,7 @@ pub view Signpost() {
   live way = game.current.tablet.return_way
   live is_paused = game.current.phase == :paused
 
-  <section class="signpost">
+  <section class="placard signpost">
     if not @is_paused {
       <p class="kicker">
         "Tablet {progress.scores.size + 1}" if game.is_own_text { ", from your own text" }
@@ -48,6 +48,9 @@ pub view Signpost() {
       "Tap any letter that faces against its line, like the two ringed here, and then turn the ox. "
       "Some lines have none."
     </p>
+    if not @is_paused {
+      <p><strong>"Read the words too: questions about them will follow the last line."</strong></p>
+    }
     <button id="plow" class="primary" autofocus on.click={game.resume()}>
       if @is_paused { "Plow on" } else { "Start plowing" }
     </button>

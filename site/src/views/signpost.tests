@@ -1,4 +1,4 @@
-import test_tabs { css }
+import test_tabs { css, open_tab }
 import ../player { look, open_at }
 import ../rules/accept { to_text }
 import ../rules/alphabet { is_flippable }
@@ -17,4 +17,8 @@ test "the sample runs as the tablet will, and rings the one flipped letter of ea
     expect seen.filter(one => one.is_flipped).map(one => is_flippable(one.sign)) == [true]
     expect seen.all(one => one.is_flipped == (tab.count(css("{one.selector}.missed")) == 1))
   }
+}
+
+test "the starting card warns of the questions" with test_tabs {
+  expect open_tab("/").has_text(css(".signpost"), "questions about them will follow")
 }
