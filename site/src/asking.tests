@@ -1,6 +1,10 @@
 // The questions that follow a tablet, and what their answers do.
-import test_tabs { BrowserTab, css, wait }
-import ./player { choices, four_lines, read_tablet, right_choice, start, turn_after }
+import test_tabs { BrowserTab, css, open_tab, role, wait }
+import ./player {
+  answer_from, choices, is_asking, open_at, paste_in, plow, shrug, skim, four_lines, read_tablet,
+  right_choice, start, turn_after,
+}
+import ./rules/sentences { vocabulary }
 
 with test_tabs
 
@@ -66,4 +70,138 @@ test "a tablet with nothing to ask one way has no questions, and its speeds coun
   expect tab.texts(css(".words .figure")) == ["–", "–"]
   tab.click("Progress")
   expect tab.texts(css(".speeds .figure")) == ["60", "30"]
+}
+
+// Answers rightly, except for the first question on one of these words, which it returns.
+fn miss_one(tab: BrowserTab, text: Str, words: [Text], is_guess: Bool) -> Text {
+  while not words.has(right_choice(tab, text)) { tab.click(right_choice(tab, text)) }
+  missed = right_choice(tab, text)
+  tab.click(if is_guess { choices(tab).filter(word => word != missed)[0] } else { "I don't know" })
+  expect tab.count(css(".question")) == 0 or not tab.screen().contains(missed)
+  answer_from(tab, text)
+  missed
+}
+
+test "one return word that isn't known leaves the mirrored speed unconfirmed" {
+  tab = plow_four_lines()
+  missed = miss_one(tab, four_lines, return_words, each(false, true))
+  expect tab.texts(css(".speeds .figure")) == ["105", "60 unconfirmed"]
+  expect tab.texts(css(".verdict p")) == ["Mirrored, you missed the word {missed}."]
+  expect tab.texts(css(".words .figure")) == ["2 of 2", "1 of 2"]
+  expect tab.count(css(".signs")) == 4
+
+  tab.reload()
+  tab.click("Progress")
+  expect tab.texts(css(".speeds .figure")) == ["105", "–"]
+  expect tab.texts(css(".misses .figure")) == ["2 of 2", "2 of 2"]
+  expect tab.texts(css("tbody tr > *")).join(" | ")
+    == "1 | Mirrored | 105 | 60 unconfirmed | 0 | 4 | 0 | 3 of 4"
+  expect tab.attribute(css(".series .hollow"), "data-tip") == "Mirrored: 60, unconfirmed"
+  expect tab.is_visible("No mirrored speed has been confirmed yet")
+}
+
+test "a missed forward word takes away the percentage, and leaves the headline its speed" {
+  tab = plow_four_lines()
+  missed = miss_one(tab, four_lines, forward_words, true)
+  expect tab.texts(css(".speeds .figure")) == ["105 unconfirmed", "60"]
+  expect tab.texts(css(".verdict p")) == ["Forward, you missed the word {missed}."]
+  tab.click("Progress")
+  expect tab.texts(css(".speeds .figure")) == ["–", "60"]
+  expect tab.is_visible("You read mirror writing at 60 letters a minute")
+}
+
+test "the result names every missed word, under its own direction" {
+  tab = open_at(:inverted)
+  paste_in(tab, "Lazy queen plows figs")
+  skim(tab)
+  [forward, back] = tab.texts(css(".verdict p")) else panic("each direction has a sentence")
+  expect forward.replace("QUEEN and LAZY", "LAZY and QUEEN")
+    == "Forward, you missed the words LAZY and QUEEN."
+  expect back.replace("FIGS and PLOWS", "PLOWS and FIGS")
+    == "Upside down, you missed the words PLOWS and FIGS."
+}
+
+test "the headline compares three tablets with three, once six speeds count" {
+  set_time_limit(120s)
+  tab = open_tab("/")
+  for played, time in [10s, 10s, 5s, 1s, 5s, 3s, 2s] {
+    if played >= 3 { tab.click("Or have it mirrored") }
+    paste_in(tab, "Hello world")
+    tab.click("Start plowing")
+    for taken in [5s, time] { turn_after(tab, taken) }
+    if played == 3 { _ = miss_one(tab, "Hello world", ["WORLD"], true) }
+    answer_from(tab, "Hello world")
+    if played == 5 {
+      tab.click("Progress")
+      expect tab.is_visible("You read mirror writing at 45 letters a minute")
+      tab.click(role(:tab, "Tablet"))
+    }
+  }
+
+  tab.click("Progress")
+  expect tab.is_visible("Your mirror reading has gone from 36 to 90 letters a minute")
+  expect tab.texts(css(".speeds .mirrored .figure")) == ["51"]
+  expect tab.texts(css(".words .figure")) == ["7 of 7", "6 of 7"]
+}
+
+// Answers the questions rightly, and returns the wrong choices in alphabetical order.
+fn wrong_choices(tab: BrowserTab, text: Str) -> List<Text> {
+  var wrong = List<Text>()
+  while is_asking(tab) {
+    right = right_choice(tab, text)
+    wrong.extend(choices(tab).filter(word => word != right))
+    tab.click(right)
+  }
+
+  wrong.sorted()
+}
+
+const meadows = "The plowman and his ox dug up the big meadows. ".repeat(3)
+const crops = "Plow, meadow, barley, millet, onions, garlic, lentils, turnips."
+
+test "wrong choices come from the unread rest, which is still carved whole" {
+  set_time_limit(120s)
+  tab = start(meadows + crops)
+  plow(tab)
+  expect wrong_choices(tab, "PLOWMAN MEADOWS")
+    == ["BARLEY", "GARLIC", "LENTILS", "MILLET", "ONIONS", "TURNIPS"]
+  tab.click("Next tablet, mirrored")
+  expect read_tablet(tab, :mirrored) == crops.upper_ascii()
+}
+
+test "no wrong choice was on the tablet just played, finished or not, until a reload" {
+  set_time_limit(120s)
+  ending = each("next", "asking", "reload")
+  tab = start("Garlic barley")
+  plow(tab)
+  if ending != "asking" {
+    shrug(tab)
+
+    // A tablet that's never started wasn't played.
+    tab.click("Next tablet, mirrored")
+  }
+
+  if ending == "reload" { tab.reload() }
+  paste_in(tab, meadows + crops)
+  tab.click("Start plowing")
+  plow(tab)
+  offered = wrong_choices(tab, "PLOWMAN MEADOWS")
+  expect ["GARLIC", "BARLEY"].all(word => offered.has(word) == (ending == "reload"))
+}
+
+test "made-up tablets offer their own vocabulary, and nothing from the one before" {
+  set_time_limit(120s)
+  tab = open_tab("/")
+  before = read_tablet(tab, :mirrored)
+  tab.click("Next tablet, mirrored")
+  tab.click("Start plowing")
+  plow(tab)
+  while is_asking(tab) {
+    offered = choices(tab)
+    expect offered.all(word => vocabulary.has(word.char_list()))
+
+    // Only the right word may have been on both.
+    expect offered.count(word => before.contains(word)) <= 1
+    tab.click("I don't know")
+  }
 }

@@ -49,6 +49,11 @@ pub fn turn_after(tab: BrowserTab, time: Duration) {
   tab.click("Turn the ox")
 }
 
+// Turns the ox until no line is left.
+pub fn plow(tab: BrowserTab) {
+  while tab.count(css(".line.open")) > 0 { turn_after(tab, 1s) }
+}
+
 pub fn is_asking(tab: BrowserTab) -> Bool { tab.count(css(".question")) > 0 }
 
 pub fn choices(tab: BrowserTab) -> List<Text> { tab.texts(css(".choices span")) }
@@ -75,7 +80,7 @@ pub fn shrug(tab: BrowserTab) {
 // Starts the tablet that's waiting, and finishes it without tapping or knowing anything.
 pub fn skim(tab: BrowserTab) {
   tab.click("Start plowing")
-  while tab.count(css(".line.open")) > 0 { turn_after(tab, 1s) }
+  plow(tab)
   shrug(tab)
 }
 

@@ -1,7 +1,9 @@
 // What's shown beside a finished tablet.
 import ../game
 import ../progress
+import ../rules/accept { to_text }
 import ../rules/history { other_way, tablets_before_inverted }
+import ../rules/shapes { Direction }
 import ../rules/tally { total }
 import ./figures { Comparison }
 
@@ -23,6 +25,8 @@ pub view Result() {
     if @score.back.pace_against(@score.forward) is some(pace) {
       <p>"{@score.return_way.label}, you read at {pace}% of your forward speed."</p>
     }
+    <MissedWords direction={:forward}/>
+    <MissedWords direction={@score.return_way}/>
     if @untimed > 0 {
       <p>"{@untimed.with_noun("line wasn't", "lines weren't")} timed."</p>
     }
@@ -43,4 +47,15 @@ pub view Result() {
     }
   </div>
   <Comparison scores={[@score]} is_result={true}/>
+}
+
+view MissedWords(direction: Direction) {
+  live words = game.current.missed_words(direction == :forward).map(word => to_text(word))
+
+  if not @words.is_empty() {
+    <p>
+      "{direction.label}, you missed the {if @words.size == 1 { "word" } else { "words" }} "
+      "{@words.join(" and ")}."
+    </p>
+  }
 }
