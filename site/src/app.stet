@@ -51,7 +51,7 @@ fn finish_pasting() {
 }
 
 view Page() {
-  <main on.keydown={keys.press(event)}>
+  <main on.keydown={if @screen == :tablet { keys.press(event) }}>
     <header>
       <h1 aria-label="Read as the Ox Plows">
         <Inscription text="READ AS THE"/>

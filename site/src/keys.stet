@@ -3,6 +3,7 @@ import widgets/list_keys
 import widgets/shortcuts { Command }
 import ./game
 import ./rules/alphabet { is_letter }
+import ./rules/questions { Place }
 import ./rules/targets { Spot }
 
 pub type Key = left | right | turn | pause
@@ -12,6 +13,14 @@ pub const commands: List<Command<Key>> = [
   Command { id: Key.right, label: "Letter to the right", keys: "right" },
   Command { id: Key.turn, label: "Turn the ox", keys: "down" },
   Command { id: Key.pause, label: "Pause", keys: "p" },
+]
+
+const answers: List<Command<Place?>> = [
+  Command { id: 0, label: "First word", keys: "1" },
+  Command { id: 1, label: "Second word", keys: "2" },
+  Command { id: 2, label: "Third word", keys: "3" },
+  Command { id: 3, label: "Fourth word", keys: "4" },
+  Command { id: none, label: "I don't know", keys: "0" },
 ]
 
 var listener = shortcuts.Listener()
@@ -27,7 +36,19 @@ task forget_focus {
 }
 
 pub fn press(event: KeyEvent) {
-  if game.current.phase is not :reading(_) { return }
+  match game.current.phase {
+    :reading(_) => plow(event)
+    :asking => answer(event)
+    else => {}
+  }
+}
+
+fn answer(event: KeyEvent) {
+  place = @listener.press(event, answers) else return
+  if not event.repeat { game.answer(place) }
+}
+
+fn plow(event: KeyEvent) {
   key = @listener.press(event, commands) else return
   match key {
     :left => step(:previous)

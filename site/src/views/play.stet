@@ -11,7 +11,11 @@ pub view Play() {
   <div class="play">
     <Field>
       if game.current.phase is :ready | :paused { <Signpost/> }
-      if game.current.question() is some(question) { <QuestionCard question={question}/> }
+      if game.current.question() is some(question) {
+        // Each question gets new buttons, since the page drops the rest of a double press that
+        // lands on a new control.
+        <QuestionCard key={game.current.answers.size} question={question}/>
+      }
     </Field>
     <aside>
       match game.current.phase {
@@ -56,6 +60,7 @@ view Guide() {
     <summary>"Play by keyboard"</summary>
     <shortcuts.Sheet commands={keys.commands}/>
     <p class="muted">"Space or Enter taps the letter that you're on."</p>
+    <p class="muted">"In the questions, 1 to 4 choose, and 0 is “I don't know”."</p>
   </details>
 }
 

@@ -49,7 +49,7 @@ pub view Signpost() {
       "Some lines have none."
     </p>
     if not @is_paused {
-      <p><strong>"Read the words too: questions about them will follow the last line."</strong></p>
+      <p><strong>"Read the words too, since questions will follow."</strong></p>
     }
     <button id="plow" class="primary" autofocus on.click={game.resume()}>
       if @is_paused { "Plow on" } else { "Start plowing" }

@@ -20,5 +20,5 @@ test "the sample runs as the tablet will, and rings the one flipped letter of ea
 }
 
 test "the starting card warns of the questions" with test_tabs {
-  expect open_tab("/").has_text(css(".signpost"), "questions about them will follow")
+  expect open_tab("/").has_text(css(".signpost"), "questions will follow")
 }
