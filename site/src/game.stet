@@ -10,6 +10,7 @@ import ./rules/round { Round }
 import ./rules/sentences
 import ./rules/tablet { ReturnWay, Slab, Tablet }
 import ./rules/targets { Spot }
+import ./rules/words { ends_mid_word }
 import ./rules/wrap { joined }
 
 const idle_limit = 1m
@@ -17,6 +18,11 @@ const idle_limit = 1m
 pub var current = made_up_round(history.next_way(progress.scores), [])
 pub var is_own_text = false
 pub var uncarved = bookmark.unread.char_list()
+
+// A word that's longer than a line may be broken across tablets, and its end mustn't be asked
+// about.
+var is_current_mid_word = false
+var is_uncarved_mid_word = bookmark.is_mid_word
 
 // The text of the latest tablet to be started, whose words would be unfair as wrong choices.
 var last_played = List<Char>()
@@ -32,6 +38,9 @@ live unfinished = if @is_own_text and @current.phase != :finished {
 }
 
 pub live has_text_left = not (@unfinished.is_empty() and @uncarved.is_empty())
+
+live is_left_mid_word = @has_text_left
+  and if @unfinished.is_empty() { @is_uncarved_mid_word } else { @is_current_mid_word }
 
 // A phone gets shorter lines, so that each letter is wide enough to tap.
 fn slab() -> Slab {
@@ -54,9 +63,14 @@ fn made_up_round(way: ReturnWay, last_played: [Char]) -> Round {
   Round(tablet, questions.for_made_up(tablet.lines, last_played, edit rng))
 }
 
-fn own_round(tablet: Tablet, rest: [Char]) -> Round {
+// Puts a tablet of the player's own text in play, and keeps the rest for later.
+fn set_out(tablet: Tablet, is_mid_word: Bool, take rest: List<Char>) {
   var rng = fresh_rng()
-  Round(tablet, questions.for_own_text(tablet.lines, false, rest, @last_played, edit rng))
+  asked = questions.for_own_text(tablet.lines, is_mid_word, rest, @last_played, edit rng)
+  @current = Round(tablet, asked)
+  @is_current_mid_word = is_mid_word
+  @uncarved = rest
+  @is_uncarved_mid_word = ends_mid_word(tablet.lines.flatten(), is_mid_word)
 }
 
 // Goes on with the player's own text if there's any left.
@@ -70,15 +84,13 @@ pub fn next_tablet(way: ReturnWay) {
   }
 
   @is_own_text = not @uncarved.is_empty()
-  var text = @uncarved
-  @current = if @is_own_text {
+  if @is_own_text {
+    var text = @uncarved
     tablet = carve(edit text, way)
-    own_round(tablet, text)
+    set_out(tablet, @is_uncarved_mid_word, text)
   } else {
-    made_up_round(way, @last_played)
+    @current = made_up_round(way, @last_played)
   }
-
-  @uncarved = text
 }
 
 // Returns false, and keeps the tablet in play, if the text's first tablet would have no targets.
@@ -100,8 +112,7 @@ pub fn use_own_text(take text: List<Char>) -> Bool {
 
   first = carve(edit text, way)
   if first.pairs.is_empty() { return false }
-  @current = own_round(first, text)
-  @uncarved = text
+  set_out(first, false, text)
   @is_own_text = true
   true
 }
@@ -148,9 +159,9 @@ task go_on_from_bookmark {
 }
 
 task move_bookmark {
-  restart on @unfinished, @uncarved
+  restart on @unfinished, @uncarved, @is_left_mid_word
 
-  bookmark.keep_unread(to_text(@unfinished + @uncarved))
+  bookmark.keep_unread(to_text(@unfinished + @uncarved), @is_left_mid_word)
 }
 
 task pause_when_hidden {

@@ -1,5 +1,5 @@
 import test_tabs { css, open_blank_tab, open_tab, role }
-import ./player { furrows, give_up_text, look, paste_in, read_tablet, skim, turn_after }
+import ./player { furrows, give_up_text, look, paste_in, plow, read_tablet, skim, turn_after }
 
 with test_tabs
 
@@ -136,4 +136,24 @@ test "a text that can't be kept is still carved, and the player is told" {
   paste_in(tab, "The ox needs a rest")
   expect tab.count(role(:alert), showing: "couldn't be saved") == 1
   expect read_tablet(tab, :mirrored) == "THE OX NEEDS A REST"
+}
+
+test "the end of a word that the last tablet broke off isn't asked about, even after a reload" {
+  set_time_limit(120s)
+  moment = each("never", "finished", "next", "new text")
+  tab = open_tab("/")
+
+  // The second tablet's lines are SHARE PLOW AS and WORLDS FIGS, so a whole SHARE makes it four.
+  rest = "SHARE PLOW AS WORLDS FIGS"
+  paste_in(tab, "N".repeat(24 * 6) + rest)
+  skim(tab)
+  if moment != "finished" { tab.click("Next tablet, mirrored") }
+  if moment == "new text" { paste_in(tab, rest) }
+  if moment != "never" {
+    for _ in 0..2 { tab.reload() }
+  }
+
+  tab.click("Start plowing")
+  plow(tab)
+  expect tab.is_visible("Question 1 of {if moment == "new text" { 4 } else { 2 }}")
 }
