@@ -85,7 +85,8 @@ pub fn skim(tab: BrowserTab) {
 }
 
 // Its lines have 18, 16, 17 and 10 letters.
-pub const four_lines = "The lazy queen buried six jars of figs. The proud judge seized a bronze plow."
+pub const four_lines =
+  "The lazy queen buried six jars of figs. The proud judge seized a bronze plow."
 
 // No two parts of this are alike, so a part that's lost or repeated shows.
 pub fn furrows(count: Size) -> Text { List.filled_by(count, n => "FURROW {n + 1}").join(", ") }
@@ -108,7 +109,8 @@ pub fn give_up_text(tab: BrowserTab) {
   tab.click("Drop it")
 }
 
-// Starts the tablet that's waiting, finishes it, and returns what its strokes spell in plowing order.
+// Starts the tablet that's waiting, finishes it, and returns what its strokes spell in plowing
+// order.
 pub fn read_tablet(tab: BrowserTab, way: ReturnWay) -> Text {
   var spelled = ""
   tab.click("Start plowing")

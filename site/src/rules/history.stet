@@ -60,50 +60,72 @@ pub fn going(scores: [Score], direction: Direction) -> Tally {
   total(scores.map(score => score.going(direction)))
 }
 
-// One direction's tallies, from the tablets on which none of its answers was wrong.
-fn counted(scores: [Score], direction: Direction) -> List<Tally> {
+// A direction's tallies, from the tablets on which none of its answers was wrong.
+spec fn tallies_that_count(scores: [Score], direction: Direction) -> [Tally] {
   scores.map(score => score.going(direction)).filter(tally => tally.wrong_answers == 0)
 }
 
-// The speed that Progress gives for a direction.
 pub fn counted_speed(scores: [Score], direction: Direction) -> Int? {
-  spec tallies = scores.map(score => score.going(direction)).filter(it => it.wrong_answers == 0)
-  claim is_speed_of(result, tallies)
+  claim is_speed_of(result, tallies_that_count(scores, direction))
 
   total(counted(scores, direction)).speed()
+}
+
+fn counted(scores: [Score], direction: Direction) -> List<Tally> {
+  claim result == tallies_that_count(scores, direction)
+
+  scores.map(score => score.going(direction)).filter(tally => tally.wrong_answers == 0)
 }
 
 // What can be said of the player's mirror reading.
 pub type Headline = untimed | unconfirmed | speed(Int) | change(from: Int, to: Int)
 
 pub fn headline(scores: [Score]) -> Headline {
-  spec timed =
-    scores.map(score => score.going(:mirrored)).filter(it => it.letters > 0 and it.ms > 0)
-  spec counting = timed.filter(it => it.wrong_answers == 0)
+  spec speeds = tallies_that_count(scores, :mirrored).filter(it => it.letters > 0 and it.ms > 0)
+  spec is_any_timed = any score in scores {
+    score.return_way == :mirrored and score.back.letters > 0 and score.back.ms > 0
+  }
+
   claim match result {
-    :untimed => timed.is_empty()
-    :unconfirmed => counting.is_empty() and not timed.is_empty()
-    :speed(speed) => 1 <= counting.size < 6 and is_speed_of(speed, counting)
-    :change(from, to) => counting.size >= 6
-      and is_speed_of(from, counting[..3])
-      and is_speed_of(to, counting[counting.size - 3..])
+    :untimed => speeds.is_empty() and not is_any_timed
+    :unconfirmed => speeds.is_empty() and is_any_timed
+    :speed(speed) => 1 <= speeds.size < 6 and is_speed_of(speed, speeds)
+    :change(from, to) => speeds.size >= 6
+      and is_speed_of(from, speeds[..3])
+      and is_speed_of(to, speeds[speeds.size - 3..])
   }
 
-  tallies = counted(scores, :mirrored).filter(tally => tally.speed() is not none)
-  if tallies.is_empty() {
-    is_any_timed = scores.any(score => score.going(:mirrored).speed() is not none)
-    return if is_any_timed { :unconfirmed } else { :untimed }
+  timed = counted(scores, :mirrored).filter(tally => tally.speed() is not none)
+  prove timed == speeds
+  if timed.is_empty() {
+    has_speed = scores.any(score => score.going(:mirrored).speed() is not none)
+    return if has_speed { :unconfirmed } else { :untimed }
   }
 
-  if tallies.size < 2 * compared_tablets { return :speed(pooled_speed(tallies)) }
+  if timed.size < 2 * compared_tablets { return :speed(pooled_speed(timed)) }
   :change(
-    pooled_speed(tallies.first_items(compared_tablets)),
-    pooled_speed(tallies.last_items(compared_tablets)),
+    pooled_speed(timed.first_items(compared_tablets)),
+    pooled_speed(timed.last_items(compared_tablets)),
   )
 }
 
 fn pooled_speed(timed: [Tally]) -> Int {
+  claim is_speed_of(result, timed)
+
   total(timed).speed() else panic("each of these has a speed")
+}
+
+// The speed bars and the headline's figures go by the tallies that count. However fast a direction
+// was skimmed, those are as if its tablet weren't there.
+pub proof fn an_unconfirmed_speed_moves_nothing(
+  before: [Score],
+  skimmed: Score,
+  after: [Score],
+  direction: Direction,
+) {
+  require skimmed.going(direction).wrong_answers > 0
+  claim tallies_that_count(before + [skimmed] + after, direction)
+    == tallies_that_count(before + after, direction)
 }
 
 pub fn directions(scores: [Score]) -> List<Direction> {

@@ -4,8 +4,8 @@ import ./everyday { everyday_words }
 import ./sentences
 import ./targets { Line }
 import ./words {
-  Cuts, Word, appears_going, appears_in, askable, can_be_offered, carries_on_word, ends_mid_word,
-  whole_words,
+  Cuts, Word, a_lines_word_is_on_the_tablet, appears_going, appears_in, askable, can_be_offered,
+  carries_on_word, ends_mid_word, is_in, whole_words,
 }
 import ./wrap { joined }
 
@@ -20,8 +20,11 @@ pub data Question { word: Word, is_forward: Bool, choices: List<Word> }
 
 pub spec fn Question.is_fair(self, lines: [Line]) -> Bool {
   @choices.size == 4
-    and @choices.all(choice => can_be_offered(choice))
-    and @choices.filter(choice => appears_in(choice, joined(lines))) == [@word]
+    and @choices.all_distinct(choice => choice)
+    and @choices.has(@word)
+    and (every choice in @choices {
+      can_be_offered(choice) and is_in(choice, joined(lines)) == (choice == @word)
+    })
     and appears_going(@word, lines, @is_forward)
     and not appears_going(@word, lines, not @is_forward)
 }
@@ -30,10 +33,18 @@ pub spec fn asked_going(questions: [Question], is_forward: Bool) -> Int {
   questions.count(question => question.is_forward == is_forward)
 }
 
+spec fn share_no_word(questions: [Question]) -> Bool {
+  every later in 0..questions.size {
+    every earlier in 0..later {
+      every choice in questions[earlier].choices { not questions[later].choices.has(choice) }
+    }
+  }
+}
+
 pub spec fn are_fair(questions: [Question], lines: [Line]) -> Bool {
-  questions.all(question => question.is_fair(lines))
+  (every question in questions { question.is_fair(lines) })
     and asked_going(questions, true) == asked_going(questions, false)
-    and questions.flat_map(question => question.choices).all_distinct(choice => choice)
+    and share_no_word(questions)
 }
 
 pub fn for_made_up(lines: [Line], last_played: [Char], edit rng: Rng) -> List<Question> {
@@ -71,27 +82,34 @@ fn draw(
 
   // A word that's remembered from the last tablet can't mislead.
   claim every question in result {
-    every choice in question.choices {
-      choice == question.word or not appears_in(choice, last_played)
-    }
+    every choice in question.choices { choice == question.word or not is_in(choice, last_played) }
   }
 
   carved = lines.flatten()
-  sources = [
-    unseen(spare, carved, last_played, edit rng),
-    unseen(everyday_words, carved, last_played, edit rng),
-  ]
-
+  own = unseen(spare, carved, last_played, edit rng)
+  everyday = unseen(everyday_words, carved, last_played, edit rng)
+  asked = right_words(lines, cuts, edit rng)
   var questions = List<Question>(), offered = List<Word>()
-  for (word, is_forward) in right_words(lines, cuts, edit rng) {
-    var choices: List<Word> = [word]
-    while choices.size < choices_offered {
-      wrong = nearest(word, sources, offered)
-      choices.push(wrong)
-      offered.push(wrong)
+  for at, (word, is_forward) in asked {
+    invariant questions.map(question => (question.word, question.is_forward)) == asked[..at]
+    invariant every question in questions { question.is_fair(lines) }
+    invariant share_no_word(questions)
+    invariant asked_going(questions, true) == asked[..at].count(it => it.1)
+    invariant asked_going(questions, false) == asked[..at].count(it => not it.1)
+    invariant every question in questions {
+      every choice in question.choices {
+        choice == question.word or (offered.has(choice) and not is_in(choice, last_played))
+      }
     }
 
-    rng.shuffle(edit choices)
+    proof a_lines_word_is_on_the_tablet(word, lines, is_forward)
+    choices = choices_for(word, own, everyday, edit offered, edit rng)
+    prove Question { word, is_forward, choices }.is_fair(lines)
+    prove every question in questions { question.word != word }
+    prove every question in questions {
+      every choice in question.choices { not choices.has(choice) }
+    }
+
     questions.push(Question { word, is_forward, choices })
   }
 
@@ -100,29 +118,97 @@ fn draw(
 
 // The words to ask about, in a random order, and whether each is on a forward line.
 fn right_words(lines: [Line], cuts: Cuts, edit rng: Rng) -> List<(Word, Bool)> {
-  var forward = askable(lines, cuts, true), back = askable(lines, cuts, false)
-  rng.shuffle(edit forward)
-  rng.shuffle(edit back)
+  spec each_way = min(2, min(askable(lines, cuts, true).size, askable(lines, cuts, false).size))
+  claim result.count(it => it.1) == each_way and result.count(it => not it.1) == each_way
+  claim result.all_distinct(it => it.0)
+  claim every it in result {
+    can_be_offered(it.0)
+      and appears_going(it.0, lines, it.1)
+      and not appears_going(it.0, lines, not it.1)
+  }
+
+  (forward, back) = (askable(lines, cuts, true), askable(lines, cuts, false))
   count = min(most_each_way, min(forward.size, back.size))
-  var words = forward[..count].map(word => (word, true)) + back[..count].map(word => (word, false))
+  (first, second) = (some_of(forward, count, edit rng), some_of(back, count, edit rng))
+  var words = first.map(word => (word, true)) + second.map(word => (word, false))
+  prove every word in first { not second.has(word) }
+  prove words.all_distinct(it => it.0)
+  spec in_order = words
   rng.shuffle(edit words)
+  proof permutation_distinct(words, in_order, it => it.0)
+  proof permutation_has_same_items(words, in_order)
   words
 }
 
-// The words that are on neither tablet, once each and in a random order.
+fn some_of(words: [Word], count: Int, edit rng: Rng) -> List<Word> {
+  proved require 0 <= count <= words.size and words.all_distinct(word => word)
+  claim result.size == count and result.all_distinct(word => word)
+  claim every word in result { words.has(word) }
+
+  var shuffled = words.list()
+  rng.shuffle(edit shuffled)
+  shuffled[..count].list()
+}
+
+// The words that can be offered and are on neither tablet, once each and in a random order.
 fn unseen(words: [Word], carved: [Char], last_played: [Char], edit rng: Rng) -> List<Word> {
+  claim every word: Word {
+    result.has(word)
+      == (words.has(word)
+        and can_be_offered(word)
+        and not is_in(word, carved)
+        and not is_in(word, last_played))
+  }
+
   var left = Set.of(words).keys()
-  left.retain(word => not appears_in(word, carved) and not appears_in(word, last_played))
+  left.retain(
+    word => can_be_offered(word)
+      and not appears_in(word, carved)
+      and not appears_in(word, last_played)
+  )
   rng.shuffle(edit left)
   left
 }
 
-// The word that's nearest in length, from the first source that has any left to offer.
-fn nearest(right: Word, sources: [List<Word>], offered: [Word]) -> Word {
-  for source in sources {
-    left = source.filter(word => not offered.has(word))
-    if left.min_by(word => (word.size - right.size).abs()) is some(word) { return word }
+// The right word and three wrong ones, shuffled. The wrong ones are added to those `offered`.
+fn choices_for(
+  right: Word,
+  own: [Word],
+  everyday: [Word],
+  edit offered: List<Word>,
+  edit rng: Rng,
+) -> List<Word> {
+  proved require not own.has(right) and not everyday.has(right)
+  claim result.size == 4 and result.has(right) and result.all_distinct(choice => choice)
+  claim every word in old offered { offered.has(word) }
+  claim every choice in result {
+    choice == right
+      or ((own.has(choice) or everyday.has(choice))
+        and offered.has(choice)
+        and not (old offered).has(choice))
   }
 
-  panic("two tablets can't rule out all the everyday words")
+  var choices: List<Word> = [right]
+  while choices.size < choices_offered {
+    wrong = nearest(right, own, everyday, offered)
+    choices.push(wrong)
+    offered.push(wrong)
+  }
+
+  rng.shuffle(edit choices)
+  choices
+}
+
+// The word that's nearest in length, of those that haven't been offered.
+fn nearest(right: Word, own: [Word], everyday: [Word], offered: [Word]) -> Word {
+  spec source = if every word in own { offered.has(word) } { everyday } else { own }
+  claim source.has(result) and not offered.has(result)
+  claim every other in source {
+    offered.has(other) or (result.size - right.size).abs() <= (other.size - right.size).abs()
+  }
+
+  var left = own.filter(word => not offered.has(word))
+  if left.is_empty() { left = everyday.filter(word => not offered.has(word)) }
+  left.min_by(word => (word.size - right.size).abs())
+    else panic("two tablets can't rule out all the everyday words")
 }

@@ -6,7 +6,7 @@ import ./questions { Place, Question, are_fair, asked_going }
 import ./tablet { Tablet, directions_get_equal_numbers }
 import ./tally { Tally }
 import ./targets { Spot }
-import ./words { Word, appears_in }
+import ./words { Word, is_in }
 import ./wrap { joined }
 
 part proofs/round
@@ -205,7 +205,7 @@ pub fn Round.answer(edit self, place: Place?) -> Bool {
   // An answer is right just if it names a word that's on the tablet.
   claim if old @phase == :asking {
     question = @questions[(old @answers).size]
-    is_right = place is some(at) and appears_in(question.choices[at], joined(@tablet.lines))
+    is_right = place is some(at) and is_in(question.choices[at], joined(@tablet.lines))
     @answers == old @answers + [Answer { question, is_right }]
   } else {
     identical(self, old self)
@@ -313,6 +313,9 @@ pub fn Round.score(self) -> Score {
   proof lines_add_up(self, tallies, false)
   proof each_target_is_found_or_missed(self, true)
   proof each_target_is_found_or_missed(self, false)
+  proof each_answer_is_right_or_wrong(@answers, true)
+  proof each_answer_is_right_or_wrong(@answers, false)
+  prove if @phase == :finished { @answers.map(answer => answer.question) == @questions }
   lines = Score.from_lines(tallies, @tablet.return_way)
   Score {
     ..lines,

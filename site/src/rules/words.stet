@@ -2,6 +2,7 @@
 // punctuation at its ends.
 import ./alphabet { is_letter }
 import ./targets { Line, runs_forward }
+import ./wrap { joined }
 
 const fewest_letters = 4
 
@@ -17,9 +18,12 @@ pub fn can_be_offered(word: [Char]) -> Bool {
 }
 
 // Even inside a longer word.
+pub spec fn is_in(word: [Char], signs: [Char]) -> Bool {
+  any start in 0..=signs.size - word.size { signs[start..start + word.size] == word }
+}
+
 pub fn appears_in(word: [Char], signs: [Char]) -> Bool {
-  claim result
-    == any start in 0..=signs.size - word.size { signs[start..start + word.size] == word }
+  claim result == is_in(word, signs)
 
   for start in 0..=signs.size - word.size {
     if signs[start..start + word.size] == word { return true }
@@ -68,6 +72,27 @@ pub fn appears_going(word: [Char], lines: [Line], is_forward: Bool) -> Bool {
   }
 
   false
+}
+
+pub proof fn a_lines_word_is_on_the_tablet(word: [Char], lines: [Line], is_forward: Bool) {
+  require appears_going(word, lines, is_forward)
+  claim is_in(word, joined(lines))
+
+  (earlier, last) = (lines[..lines.size - 1], lines[lines.size - 1])
+  if appears_going(word, earlier, is_forward) {
+    a_lines_word_is_on_the_tablet(word, earlier, is_forward)
+  }
+
+  stays_in_a_longer_text(word, joined(earlier), last)
+}
+
+proof fn stays_in_a_longer_text(word: [Char], first: [Char], second: [Char]) {
+  claim if is_in(word, first) or is_in(word, second) { is_in(word, first + second) }
+
+  prove every start in 0..=second.size - word.size {
+    (first + second)[first.size + start..first.size + start + word.size]
+      == second[start..start + word.size]
+  }
 }
 
 // The words that can be known only by reading the forward lines, or else the return lines.

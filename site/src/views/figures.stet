@@ -4,7 +4,14 @@ import ../rules/shapes { Direction }
 import ../rules/tally { percent }
 
 // A bar is full when its `amount` reaches `most`.
-pub view Bar(label: Str, direction: Direction, amount: Int?, most: Int, figure: Str, is_unconfirmed: Bool = false) {
+pub view Bar(
+  label: Str,
+  direction: Direction,
+  amount: Int?,
+  most: Int,
+  figure: Str,
+  is_unconfirmed: Bool = false,
+) {
   live width = percent(amount else 0, most) else 0
 
   <li class="bar {direction.name}" class.unconfirmed={is_unconfirmed}>
@@ -12,7 +19,9 @@ pub view Bar(label: Str, direction: Direction, amount: Int?, most: Int, figure: 
     <svg viewBox="0 0 100 10" preserveAspectRatio="none" aria-hidden="true">
       <rect width={@width} height="10"/>
     </svg>
-    <span class="figure">{figure} if is_unconfirmed { <Unconfirmed/> }</span>
+    <span class="figure">
+      {figure} if is_unconfirmed { <Unconfirmed/> }
+    </span>
   </li>
 }
 

@@ -72,8 +72,14 @@ pub view Ledger() {
   <data_table.Table table={@table} label="Every tablet" class="ledger">
     view cell(row, field) {
       match field {
-        "forward_speed" => <Speed speed={row.forward_speed} is_unconfirmed={row.is_forward_unconfirmed}/>
-        "return_speed" => <Speed speed={row.return_speed} is_unconfirmed={row.is_return_unconfirmed}/>
+        "forward_speed" => <Speed
+          speed={row.forward_speed}
+          is_unconfirmed={row.is_forward_unconfirmed}
+        />
+        "return_speed" => <Speed
+          speed={row.return_speed}
+          is_unconfirmed={row.is_return_unconfirmed}
+        />
         "right_answers" => "{out_of(row.right_answers else 0, row.questions)}"
         else => "{@table.cell_text(row, field)}"
       }
@@ -83,5 +89,7 @@ pub view Ledger() {
 }
 
 view Speed(speed: Int?, is_unconfirmed: Bool) {
-  <span>{or_dash(speed)} if is_unconfirmed { <Unconfirmed/> }</span>
+  <span>
+    {or_dash(speed)} if is_unconfirmed { <Unconfirmed/> }
+  </span>
 }

@@ -47,3 +47,13 @@ proof fn row_has_the_lines_letters(tablet: Tablet, line: Int) {
   claim tablet.lines[line].count(sign => is_letter(sign) or sign.is_digit())
     == tablet.row(line).count(spot => is_letter(spot.sign) or spot.sign.is_digit())
 }
+
+proof fn each_answer_is_right_or_wrong(answers: [Answer], is_forward: Bool) {
+  spec given = answers.filter(answer => answer.question.is_forward == is_forward)
+  claim given.count(answer => answer.is_right) + given.count(answer => not answer.is_right)
+    == asked_going(answers.map(answer => answer.question), is_forward)
+
+  if answers.size > 0 {
+    each_answer_is_right_or_wrong(answers[..answers.size - 1], is_forward)
+  }
+}
