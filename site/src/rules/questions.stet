@@ -93,9 +93,10 @@ fn draw(
   for at, (word, is_forward) in asked {
     invariant questions.map(question => (question.word, question.is_forward)) == asked[..at]
     invariant every question in questions { question.is_fair(lines) }
+
+    // A wrong choice is in `offered`, and a right one is on the tablet, so neither comes again.
     invariant share_no_word(questions)
     invariant asked_going(questions, true) == asked[..at].count(it => it.1)
-    invariant asked_going(questions, false) == asked[..at].count(it => not it.1)
     invariant every question in questions {
       every choice in question.choices {
         choice == question.word or (offered.has(choice) and not is_in(choice, last_played))

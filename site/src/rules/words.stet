@@ -88,11 +88,6 @@ pub proof fn a_lines_word_is_on_the_tablet(word: [Char], lines: [Line], is_forwa
 
 proof fn stays_in_a_longer_text(word: [Char], first: [Char], second: [Char]) {
   claim if is_in(word, first) or is_in(word, second) { is_in(word, first + second) }
-
-  prove every start in 0..=second.size - word.size {
-    (first + second)[first.size + start..first.size + start + word.size]
-      == second[start..start + word.size]
-  }
 }
 
 // The words that can be known only by reading the forward lines, or else the return lines.
