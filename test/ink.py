@@ -115,6 +115,24 @@ def check_just_the_missed_are_ringed(size):
             assert not top and not bottom, f"at {size}, a sign that wasn't missed has a ring"
 
 
+def check_just_unconfirmed_dots_are_hollow():
+    steps = (
+        'paste_in(tab, "Plow, plows"); skim(tab); paste_in(tab, "Hello world"); skim(tab); '
+        'tab.click("Progress")'
+    )
+    picture, [chart], hollow, dots = photograph(
+        (1280, 800), steps, ".trend svg", ".series .hollow", ".series circle"
+    )
+    assert len(hollow) == 2 and len(dots) == 4
+    for dot in dots:
+        x, y, width, height = dot
+        assert max(contrasts(picture, dot, chart)) >= 3, "a dot can't be seen"
+        middle = max(contrasts(picture, (x + width / 2 - 1, y + height / 2 - 1, 2, 2), chart))
+        assert middle < 1.2 if dot in hollow else middle >= 3, "a dot is filled the wrong way"
+
+
+check_just_unconfirmed_dots_are_hollow()
+
 for size in [(390, 800), (1280, 800)]:
     check_just_the_missed_are_ringed(size)
 

@@ -62,6 +62,20 @@ test "a reload before the last answer starts the tablet again, and saves nothing
   expect read_tablet(tab, :mirrored) == four_lines.upper_ascii()
 }
 
+test "a new text before the last answer replaces the tablet, keeps its way, and saves nothing" {
+  tab = open_at(:inverted)
+  paste_in(tab, "Hello world")
+  tab.click("Start plowing")
+  plow(tab)
+  tab.click("I don't know")
+  paste_in(tab, "Lazy queen plows figs")
+  expect tab.is_visible("Tablet 4, from your own text")
+  expect tab.has_text(css(".signpost"), "upside down")
+  tab.click("Start plowing")
+  plow(tab)
+  expect tab.is_visible("Question 1 of 4")
+}
+
 test "a tablet with nothing to ask one way has no questions, and its speeds count" {
   tab = start("Plow, plows")
   for time in [4s, 10s] { turn_after(tab, time) }
