@@ -20,6 +20,8 @@ pub type Tablet {
   pub readonly lines: List<Line>,
   pub readonly pairs: List<Pair>,
   pub readonly return_way: ReturnWay,
+  // The player's letters, as they were when the targets were chosen.
+  pub readonly practiced: List<Char>,
 }
   // Each pair is one target in each direction, and no two share one, so the numbers are equal.
   claim every pair in @pairs { pair.fits(@lines) }
@@ -34,11 +36,12 @@ pub fn Tablet.carve(
   return_way: ReturnWay,
   favored: [Char],
   edit rng: Rng,
+  practiced: [Char] = [],
 ) -> Tablet {
   claim joined(result.lines) + text == old text
   claim (old text).is_empty() or text.size < (old text).size
   claim result.pairs.size > 0 or leave_no_room([], result.lines)
-  claim result.return_way == return_way
+  claim result.return_way == return_way and result.practiced == practiced
   claim result.lines.size <= slab.rows + 1
   claim every line in result.lines { 1 <= line.size <= slab.columns }
 
@@ -56,12 +59,13 @@ pub fn Tablet.carve(
   }
 
   lines = take_lines(edit text, slab)
-  wanted = max(1, lines.sum(line => line.size) / signs_per_pair)
-  pairs = targets.choose(lines, wanted, favored, edit rng)
-  tablet = Tablet { lines, pairs, return_way }
+  pairs = targets.choose(lines, pairs_wanted(lines), practiced, favored, edit rng)
+  tablet = Tablet { lines, pairs, return_way, practiced }
   proof flippable_letters_make_room(tablet)
   tablet
 }
+
+pub fn pairs_wanted(lines: [Line]) -> Size { max(1, lines.sum(line => line.size) / signs_per_pair) }
 
 fn take_lines(edit text: List<Char>, slab: Slab) -> List<Line> {
   claim joined(result) + text == old text

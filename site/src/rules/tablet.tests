@@ -68,3 +68,22 @@ test "any text is carved whole, on tablets that treat both directions alike" (
 
   expect read_back == to_text(whole)
 }
+
+test "whatever is practiced, a tablet has as many targets, and treats both directions alike" (
+  seed: Int,
+) {
+  var rng = random.new(seed)
+  signs = rng.sample("  AOT7.BEEJLNQRSZ".char_list(), 1 + rng.below(17))
+  var text = List.filled_by(1 + rng.below(150), _ => signs[rng.below(signs.size)])
+  practiced = rng.sample("ABEJQZ".char_list(), 1 + rng.below(3))
+  check_targets(
+    Tablet.carve(
+      edit text,
+      Slab { columns: 24, rows: 6 },
+      :mirrored,
+      ['Q'],
+      edit rng,
+      practiced: practiced,
+    )
+  )
+}

@@ -29,6 +29,8 @@ pub fn Pair.fits(self, lines: [Line]) -> Bool {
 
 pub fn Pair.is_matched(self) -> Bool { @forward.sign == @back.sign }
 
+pub fn Pair.has(self, letter: Char) -> Bool { @forward.sign == letter or @back.sign == letter }
+
 pub fn Pair.overlaps(self, other: Pair) -> Bool { @forward == other.forward or @back == other.back }
 
 pub spec fn are_apart(pairs: [Pair]) -> Bool {
@@ -56,8 +58,15 @@ pub spec fn leave_no_room(pairs: [Pair], lines: [Line]) -> Bool {
   }
 }
 
-// The `favored` letters are used first, if they can be matched.
-pub fn choose(lines: [Line], wanted: Size, favored: [Char], edit rng: Rng) -> List<Pair> {
+// The `practiced` letters get a pair each, and then the `favored` ones are used first. Neither is
+// ever chosen at the cost of a match.
+pub fn choose(
+  lines: [Line],
+  wanted: Size,
+  practiced: [Char],
+  favored: [Char],
+  edit rng: Rng,
+) -> List<Pair> {
   claim every pair in result { pair.fits(lines) }
   claim are_apart(result)
   claim match_where_possible(result, lines)
@@ -71,7 +80,7 @@ pub fn choose(lines: [Line], wanted: Size, favored: [Char], edit rng: Rng) -> Li
       open.has(other) == (other.fits(lines) and every pair in chosen { not pair.overlaps(other) })
     }
 
-    pair = best_of(open, chosen, ranking, edit rng) else break
+    pair = best_of(open, chosen, practiced, ranking, edit rng) else break
     open = open.filter(other => not pair.overlaps(other))
     chosen.push(pair)
   }
@@ -115,7 +124,13 @@ fn possible_pairs(lines: [Line]) -> List<Pair> {
   pairs
 }
 
-fn best_of(open: [Pair], chosen: [Pair], ranking: [Char], edit rng: Rng) -> Pair? {
+fn best_of(
+  open: [Pair],
+  chosen: [Pair],
+  practiced: [Char],
+  ranking: [Char],
+  edit rng: Rng,
+) -> Pair? {
   claim (result is none) == open.is_empty()
   claim if result is some(best) {
     open.has(best) and (best.is_matched() or every pair in open { not pair.is_matched() })
@@ -123,6 +138,13 @@ fn best_of(open: [Pair], chosen: [Pair], ranking: [Char], edit rng: Rng) -> Pair
 
   var pool = open.filter(pair => pair.is_matched())
   if pool.is_empty() { pool = open.list() }
+
+  // An unmatched pair can serve two letters, so a later one may narrow the pool again.
+  for letter in practiced {
+    is_waiting = not chosen.any(pair => pair.has(letter))
+    if is_waiting and pool.any(pair => pair.has(letter)) { pool.retain(pair => pair.has(letter)) }
+  }
+
   rng.shuffle(edit pool)
   pool.min_by(pair => dullness(pair, chosen, ranking))
 }

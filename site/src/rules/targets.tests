@@ -1,6 +1,13 @@
-fn chosen_in(text: Str, wanted: Size, seed: Int, favored: Str = "") -> List<Pair> {
+fn chosen_in(
+  text: Str,
+  wanted: Size,
+  seed: Int,
+  favored: Str = "",
+  practiced: Str = "",
+) -> List<Pair> {
   var rng = random.new(seed)
-  choose(text.lines().map(line => line.char_list()), wanted, favored.char_list(), edit rng)
+  lines = text.lines().map(line => line.char_list())
+  choose(lines, wanted, practiced.char_list(), favored.char_list(), edit rng)
 }
 
 fn letters(pairs: [Pair]) -> List<Text> {
@@ -36,4 +43,59 @@ test "targets keep clear of each other if they can" {
 test "any letter and any place can be chosen" {
   places = List.filled_by(80, seed => chosen_in("BEEF\nFEB", 1, seed)[0].forward.index)
   expect Set.of(places).size == 4
+}
+
+test "practiced letters come first, in their order, even side by side" {
+  seed = each(0..20)
+  expect letters(chosen_in("PL..G..R\nPL..G..R", 2, seed, favored: "R", practiced: "PLG"))
+    == ["LL", "PP"]
+}
+
+test "a practiced letter gets one pair, and the favored letters get the room that's left" {
+  seed = each(0..20)
+  expect letters(chosen_in("E..E..R..D\nE..E..R..D", 2, seed, favored: "R", practiced: "E"))
+    == ["EE", "RR"]
+}
+
+test "a practiced letter that's symmetric, absent or in one direction leaves its room to the next" {
+  (seed, first) = (each(0..20), each("A", "Z", "Q"))
+  expect letters(chosen_in("QABRED\nDREBA", 1, seed, practiced: "{first}B")) == ["BB"]
+}
+
+test "once the matches run out, practiced letters come first on both sides" {
+  seed = each(0..20)
+  expect letters(chosen_in("BEDQ\nRENZ", 2, seed, favored: "B", practiced: "ZNQ")) == ["EE", "QZ"]
+}
+
+// Every way to pick `count` of these signs.
+fn picks(signs: [Char], count: Int) -> List<List<Char>> {
+  if count == 0 { return [[]] }
+  if signs.is_empty() { return [] }
+  picks(signs[1..], count - 1).map(rest => rest + [signs[0]]) + picks(signs[1..], count)
+}
+
+fn matches(a: [Char], b: [Char]) -> Int {
+  Set.of(a).keys().sum(letter => min(a.count(it => it == letter), b.count(it => it == letter)))
+}
+
+test "no fair choice of targets does better by the practiced letters" (seed: Int) {
+  var rng = random.new(seed)
+  signs = "ABEJQZ".char_list()
+  lines = List.filled_by(2, _ => List.filled_by(rng.below(6), _ => signs[rng.below(signs.size)]))
+  (wanted, practiced) = (1 + rng.below(3), rng.sample(signs, rng.below(4)))
+  (forward, back) = (lines[0].filter(it => it != 'A'), lines[1].filter(it => it != 'A'))
+  count = min(wanted, min(forward.size, back.size))
+
+  // Which of the letters each fair choice flips. The greatest is the best for those typed first.
+  var outcomes = List<List<Bool>>()
+  for first in picks(forward, count) {
+    for second in picks(back, count) {
+      if matches(first, second) < min(count, matches(forward, back)) { continue }
+      outcomes.push(practiced.map(letter => first.has(letter) or second.has(letter)))
+    }
+  }
+
+  chosen = choose(lines, wanted, practiced, ['E'], edit rng)
+  flipped = chosen.flat_map(pair => [pair.forward.sign, pair.back.sign])
+  expect chosen.size == count and outcomes.max() == practiced.map(letter => flipped.has(letter))
 }
