@@ -58,7 +58,7 @@ fn carve(edit text: List<Char>, way: ReturnWay) -> Tablet {
 
 fn made_up_round(way: ReturnWay, last_played: [Char]) -> Round {
   var rng = fresh_rng()
-  var text = sentences.compose(slab(), edit rng)
+  var text = sentences.compose(slab(), [], edit rng)
   tablet = carve(edit text, way)
   Round(tablet, questions.for_made_up(tablet.lines, last_played, edit rng))
 }

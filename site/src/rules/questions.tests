@@ -74,7 +74,7 @@ test "made-up tablets get four questions from their own vocabulary, with none fr
   slab = each(wide, Slab { columns: 14, rows: 10 })
   var rng = random.new(each(0..5)), last = ""
   for _ in 0..20 {
-    var signs = sentences.compose(slab, edit rng)
+    var signs = sentences.compose(slab, [], edit rng)
     text = to_text(signs)
     lines = Tablet.carve(edit signs, slab, :mirrored, [], edit rng).lines
     questions = for_made_up(lines, last.char_list(), edit rng)

@@ -1,8 +1,11 @@
 // Makes up the news of an ancient village. The words lean on J, K, Q and Z, which ordinary English
 // would seldom put to the test.
 import random { Rng }
-import ./tablet { Slab }
-import ./words { Cuts, Word, whole_words }
+import ./alphabet { is_flippable }
+import ./practice { Practiced }
+import ./tablet { Slab, pairs_wanted }
+import ./targets { Line }
+import ./words { Cuts, Word, appears_going, whole_words }
 import ./wrap { wrap }
 
 const traits: List<Text> = [
@@ -40,15 +43,22 @@ pub const vocabulary: List<Word> = whole_words(
   Cuts {},
 )
 
-// Whole sentences that fill the slab's rows. If many tries all run over, the last is used anyway.
-pub fn compose(slab: Slab, edit rng: Rng) -> List<Char> {
-  var text = draft(slab, edit rng)
-  for _ in 0..200 {
-    if wrap(text, slab.columns).size == slab.rows { break }
+// Whole sentences that fill the slab's rows, and have the practiced letters. A test sees that this
+// doesn't take long for any three letters, on either of the page's slabs.
+pub fn compose(slab: Slab, practiced: Practiced, edit rng: Rng) -> List<Char> {
+  loop {
     text = draft(slab, edit rng)
+    lines = wrap(text, slab.columns)
+    if lines.size == slab.rows and can_practice(practiced, lines) { return text }
   }
+}
 
-  text
+// Targets are matched by letter, so one that's to be flipped has to be there in both directions.
+fn can_practice(letters: [Char], lines: [Line]) -> Bool {
+  letters.count(is_flippable) <= pairs_wanted(lines) and letters.all(letter => {
+    (forward, back) = (appears_going([letter], lines, true), appears_going([letter], lines, false))
+    if is_flippable(letter) { forward and back } else { forward or back }
+  })
 }
 
 fn draft(slab: Slab, edit rng: Rng) -> List<Char> {

@@ -4,7 +4,7 @@ import ./tablet { Tablet }
 test "made-up sentences fill one tablet, and have several matched pairs of targets" {
   slab = each(Slab { columns: 24, rows: 6 }, Slab { columns: 14, rows: 10 })
   var rng = random.new(each(0..40))
-  var text = compose(slab, edit rng)
+  var text = compose(slab, [], edit rng)
   expect accept(to_text(text)).signs == text
   expect text.last() is some('.' | '?' | '!')
 
@@ -26,4 +26,25 @@ test "the vocabulary is just the words that the sentences use" {
   }
 
   expect used.keys().sorted() == vocabulary.sorted()
+}
+
+test "any three letters are all on a made-up tablet, and flipped both ways if they can be" {
+  set_time_limit(120s)
+  slab = each(Slab { columns: 24, rows: 6 }, Slab { columns: 14, rows: 10 })
+  letters = "ABCDEFGHIJKLMNOPQRSTUVWXYZ".char_list()
+  first = each(0..24)
+  var rng = random.new(first)
+  for second in first + 1..26 {
+    for third in second + 1..26 {
+      practiced: List<Char> = [letters[first], letters[second], letters[third]]
+      var text = compose(slab, practiced, edit rng)
+      tablet = Tablet.carve(edit text, slab, :mirrored, ['E', 'R'], edit rng, practiced: practiced)
+      expect text.is_empty() and tablet.lines.size == slab.rows
+      for letter in practiced {
+        expect tablet.lines.flatten().has(letter)
+        expect tablet.pairs.any(pair => pair.forward.sign == letter and pair.back.sign == letter)
+          == not "AHIMOTUVWXY".char_list().has(letter)
+      }
+    }
+  }
 }
