@@ -5,6 +5,7 @@ import widgets/tooltips
 import ./bookmark
 import ./game
 import ./keys
+import ./my_letters
 import ./progress
 import ./views/glyph { Inscription }
 import ./views/own_text { OwnText }
@@ -17,6 +18,7 @@ claim never uses Storage.set except [
   progress.erase,
   bookmark.keep_draft,
   bookmark.keep_unread,
+  my_letters.keep,
 ]
 
 claim never uses progress.add except [game.turn, game.answer]

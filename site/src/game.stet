@@ -2,6 +2,7 @@
 import random
 import ./bookmark
 import ./keys
+import ./my_letters
 import ./progress
 import ./rules/accept { to_text }
 import ./rules/history
@@ -53,12 +54,13 @@ fn fresh_rng() -> random.Rng { random.new(Random.below(1 << 48)) }
 
 fn carve(edit text: List<Char>, way: ReturnWay) -> Tablet {
   var rng = fresh_rng()
-  Tablet.carve(edit text, slab(), way, history.blind_spots(progress.recent), edit rng)
+  favored = history.blind_spots(progress.recent)
+  Tablet.carve(edit text, slab(), way, favored, edit rng, practiced: my_letters.practiced)
 }
 
 fn made_up_round(way: ReturnWay, last_played: [Char]) -> Round {
   var rng = fresh_rng()
-  var text = sentences.compose(slab(), [], edit rng)
+  var text = sentences.compose(slab(), my_letters.practiced, edit rng)
   tablet = carve(edit text, way)
   Round(tablet, questions.for_made_up(tablet.lines, last_played, edit rng))
 }

@@ -11,7 +11,7 @@ pub view Letters(scores: [Score]) {
       <h3>"No letter keeps slipping past you"</h3>
       <p>"A letter is named here once you've missed it twice, and at least half the time."</p>
     } else {
-      <h3>"You hardly notice a reversed {either(@blind)}"</h3>
+      <h3>"You hardly notice a reversed {listed(@blind, "or")}"</h3>
       <p>
         "That's two misses or more, and at least half the time. New tablets will favor such letters."
       </p>
@@ -39,11 +39,11 @@ view Tile(score: LetterScore) {
   </li>
 }
 
-fn either(letters: [Char]) -> Text {
+pub fn listed(letters: [Char], conjunction: Str) -> Text {
   var names = letters.map(letter => "{letter}")
   last = names.pop() else return ""
-  if names.is_empty() { last } else { "{names.join(", ")} or {last}" }
+  if names.is_empty() { last } else { "{names.join(", ")} {conjunction} {last}" }
 }
 
-expect either(['N']) == "N"
-expect either(['N', 'S', 'Z']) == "N, S or Z"
+expect listed(['N'], "or") == "N"
+expect listed(['N', 'S', 'Z'], "or") == "N, S or Z"

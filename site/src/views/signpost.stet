@@ -1,8 +1,11 @@
 // The card that stands in the field while the clock is stopped.
 import widgets/dialog
 import ../game
+import ../my_letters
 import ../progress
+import ../rules/alphabet { is_flippable }
 import ./glyph { Inscription }
+import ./letters { listed }
 
 action ask_to_drop_text() {
   skip if running
@@ -50,6 +53,7 @@ pub view Signpost() {
     </p>
     if not @is_paused {
       <p><strong>"Read the words too, since questions will follow."</strong></p>
+      <Practice/>
     }
     <button id="plow" class="primary" autofocus on.click={game.resume()}>
       if @is_paused { "Plow on" } else { "Start plowing" }
@@ -58,4 +62,34 @@ pub view Signpost() {
       <button class="link" on.click={ask_to_drop_text()}>"Use made-up sentences"</button>
     }
   </section>
+}
+
+view Practice() {
+  live symmetric = my_letters.practiced.filter(letter => not is_flippable(letter))
+
+  <form class="practice" on.submit={game.resume()}>
+    <label>
+      "Letters to practice"
+      <input
+        placeholder="Up to three"
+        autocomplete="off"
+        spellcheck="false"
+        value={my_letters.typed}
+        on.input={my_letters.keep(value)}
+      />
+    </label>
+    <div role="status">
+      if not my_letters.practiced.is_empty() {
+        <p><strong>"Practicing {listed(my_letters.practiced, "and")}"</strong></p>
+      }
+      if not @symmetric.is_empty() {
+        <p class="muted">
+          "{listed(@symmetric, "and")} can't face the wrong way, so won't be flipped."
+        </p>
+      }
+      if game.is_own_text and @symmetric.size < my_letters.practiced.size {
+        <p class="muted">"A letter in only one direction may not be flipped."</p>
+      }
+    </div>
+  </form>
 }
