@@ -119,6 +119,19 @@ pub fn use_own_text(take text: List<Char>) -> Bool {
   true
 }
 
+// Brings a tablet that hasn't been started up to date with the player's letters.
+fn follow_letters() {
+  if @current.phase != :ready or @current.tablet.practiced == my_letters.practiced { return }
+  if @is_own_text {
+    var rng = fresh_rng()
+    favored = history.blind_spots(progress.recent)
+    tablet = @current.tablet.retargeted(my_letters.practiced, favored, edit rng)
+    @current = Round(tablet, @current.questions)
+  } else {
+    @current = made_up_round(@current.tablet.return_way, @last_played)
+  }
+}
+
 pub fn drop_own_text() {
   claim @uncarved.is_empty() and not @is_own_text
 
@@ -158,6 +171,13 @@ pub fn answer(place: Place?) {
 
 task go_on_from_bookmark {
   if not @uncarved.is_empty() { next_tablet(@current.tablet.return_way) }
+}
+
+// The letters may be changed in another tab too.
+task watch_letters {
+  restart on my_letters.practiced
+
+  follow_letters()
 }
 
 task move_bookmark {

@@ -1,5 +1,7 @@
-import test_tabs { BrowserTab, css, open_tab }
-import ./player { answer_from, four_lines, look, paste_in, turn_after }
+import test_tabs { BrowserTab, css, open_blank_tab, open_tab, role }
+import ./player {
+  answer_from, four_lines, furrows, look, open_at, paste_in, read_tablet, turn_after,
+}
 import ./rules/accept { to_text }
 import ./rules/tablet { ReturnWay }
 
@@ -37,7 +39,7 @@ fn play(tab: BrowserTab, way: ReturnWay = :mirrored) -> Played {
 
 fn said(tab: BrowserTab) -> List<Text> { tab.texts(css(".practice p")) }
 
-const one_way_note = "A letter in only one direction may not be flipped."
+const one_way_note = "A letter is seldom flipped unless both directions have it."
 
 test "the first three letters count, and the first two win a tablet with room for two" {
   tab = open_tab("/")
@@ -61,7 +63,7 @@ test "a letter that's symmetric, or in one direction only, leaves its room to th
   tab.type(box, "aqb")
   paste_in(tab, "The lazy queen buried a bronze jar")
   expect said(tab)
-    == ["Practicing A, Q and B", "A can't face the wrong way, so won't be flipped.", one_way_note]
+    == ["Practicing A, Q and B", "A can't be flipped, being the same both ways.", one_way_note]
   expect play(tab).targets == ["B of BURIED", "B of BRONZE"]
 }
 
@@ -81,4 +83,137 @@ test "the game's keys are only letters in the box, and Enter there starts the ta
   expect tab.count(css(".line.open")) == 1
   tab.press("p")
   expect tab.is_focused("Plow on")
+}
+
+fn open_with_j_and_z() -> BrowserTab {
+  tab = open_tab("/")
+  paste_in(tab, four_lines)
+  tab.type(box, "j z")
+  tab
+}
+
+fn expect_j_and_z(played: Played) {
+  expect played.lines
+    == ["THE LAZY QUEEN BURIED", "SIX JARS OF FIGS. THE", "PROUD JUDGE SEIZED A", "BRONZE PLOW."]
+  expect played.targets == ["Z of LAZY", "J of JARS", "J of JUDGE", "Z of BRONZE"]
+    or played.targets == ["J of JARS", "J of JUDGE", "Z of SEIZED", "Z of BRONZE"]
+}
+
+test "a waiting tablet of my own text gets my letters, and keeps its lines in any window" {
+  tab = open_tab("/")
+  paste_in(tab, four_lines)
+  tab.resize(each(1280, 390), 844)
+  tab.type(box, "j z")
+  expect said(tab) == ["Practicing J and Z", one_way_note]
+  expect_j_and_z(play(tab))
+}
+
+test "misses count as usual, and hardly noticed letters get the room that mine leave" {
+  set_time_limit(120s)
+  tab = open_with_j_and_z()
+  _ = play(tab)
+  expect tab.is_visible("You found 0 of 4")
+    and tab.texts(css(".words .figure")) == ["2 of 2", "2 of 2"]
+  tab.click("Progress")
+  expect tab.is_visible("You hardly notice a reversed J or Z")
+  saved = tab.stored(:local, "ox-plows.scores")
+  tab.click(role(:tab, "Tablet"))
+  tab.click("Next tablet, mirrored")
+  tab.type(box, "b")
+  expect tab.stored(:local, "ox-plows.scores") == saved
+  paste_in(tab, four_lines)
+  targets = play(tab).targets.sorted()
+  expect targets[..2] == ["B of BRONZE", "B of BURIED"]
+  expect ["JJ", "ZZ"].has(targets[2..].map(target => target.first_bytes(1)).join(""))
+}
+
+test "a pause has no box and keeps the targets, and a reload keeps my letters" {
+  set_time_limit(120s)
+  tab = open_with_j_and_z()
+  expect tab.is_visible(box)
+  tab.click("Start plowing")
+  first = look(tab, :forward, signs: "#line-0 .sign")
+  turn_after(tab, 1s)
+  second = look(tab, :mirrored)
+  tab.click("Pause")
+  expect not tab.is_visible(box) and said(tab).is_empty()
+  tab.click("Plow on")
+  expect look(tab, :forward, signs: "#line-0 .sign") == first and look(tab, :mirrored) == second
+  tab.reload()
+  expect tab.is_visible("Tablet 1, from your own text") and tab.is_visible("Practicing J and Z")
+  expect_j_and_z(play(tab))
+}
+
+test "another tab's letters change a waiting tablet, but not one that's been started" {
+  set_time_limit(120s)
+  (started, waiting, typing) = (open_with_j_and_z(), open_tab("/"), open_tab("/"))
+  paste_in(waiting, four_lines)
+  started.click("Start plowing")
+  is_paused = each(false, true)
+  if is_paused { started.click("Pause") }
+  typing.type(box, "pl")
+  if is_paused { started.click("Plow on") }
+  expect_j_and_z(play_on(started))
+  expect waiting.value(box) == "pl" and waiting.is_visible("Practicing P and L")
+  expect play(waiting).targets == ["L of LAZY", "P of PROUD", "P of PLOW.", "L of PLOW."]
+  started.click("Next tablet, mirrored")
+  expect said(started) == ["Practicing P and L"]
+}
+
+test "changing my letters skips and repeats none of a long text" {
+  set_time_limit(120s)
+  tab = open_tab("/")
+  paste_in(tab, furrows(28))
+  var read_back = ""
+  for number in 1..=3 {
+    for typed in ["f", "fr", "", "qr"] { tab.type(box, typed) }
+    if number == 2 { tab.reload() }
+    expect tab.is_visible("Tablet {number}, from your own text")
+    read_back += read_tablet(tab, :mirrored)
+    tab.click(css(".onward .primary"))
+  }
+
+  expect read_back == furrows(28) and tab.is_visible("Tablet 4")
+}
+
+test "a waiting made-up tablet gets my letters, and keeps its way" {
+  set_time_limit(120s)
+  tab = open_at(:inverted)
+  tab.type(box, "jqp")
+  flipped = play(tab, :inverted).targets.map(target => target.first_bytes(1))
+  for letter in ["J", "Q", "P"] { expect flipped.count(it => it == letter) == 2 }
+}
+
+test "ten made-up tablets each have my letter flipped, and each starts by Enter" {
+  set_time_limit(240s)
+  (width, height) = each((1280, 800), (390, 844))
+  tab = open_blank_tab()
+  tab.resize(width, height)
+  tab.visit("/")
+  tab.type(box, "q")
+  for _ in 0..10 {
+    for control in [box, "Start plowing"] {
+      place = tab.bounding_box(control)
+      expect 0.0 <= place.y and place.y + place.height <= F64(height)
+    }
+
+    way: ReturnWay = if tab.has_text(css(".signpost"), "upside down") {
+      :inverted
+    } else {
+      :mirrored
+    }
+
+    tab.press("enter")
+    expect play_on(tab, way).targets.count(target => target.starts_with("Q")) == 2
+    tab.click(css(".onward .primary"))
+  }
+}
+
+test "letters that can't be kept are still practiced, and the player is told" {
+  tab = open_tab("/")
+  paste_in(tab, four_lines)
+  tab.set_storage_full(true)
+  tab.type(box, "j z")
+  expect tab.has_text(css("body"), "couldn't be saved")
+  expect_j_and_z(play(tab))
 }

@@ -65,6 +65,12 @@ pub fn Tablet.carve(
   tablet
 }
 
+// The same lines, with their targets chosen afresh.
+pub fn Tablet.retargeted(self, practiced: [Char], favored: [Char], edit rng: Rng) -> Tablet {
+  pairs = targets.choose(@lines, pairs_wanted(@lines), practiced, favored, edit rng)
+  Tablet { ..self, pairs, practiced }
+}
+
 pub fn pairs_wanted(lines: [Line]) -> Size { max(1, lines.sum(line => line.size) / signs_per_pair) }
 
 fn take_lines(edit text: List<Char>, slab: Slab) -> List<Line> {

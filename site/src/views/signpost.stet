@@ -84,11 +84,11 @@ view Practice() {
       }
       if not @symmetric.is_empty() {
         <p class="muted">
-          "{listed(@symmetric, "and")} can't face the wrong way, so won't be flipped."
+          "{listed(@symmetric, "and")} can't be flipped, being the same both ways."
         </p>
       }
       if game.is_own_text and @symmetric.size < my_letters.practiced.size {
-        <p class="muted">"A letter in only one direction may not be flipped."</p>
+        <p class="muted">"A letter is seldom flipped unless both directions have it."</p>
       }
     </div>
   </form>
