@@ -143,6 +143,7 @@ pub fn start_over() {
   claim @uncarved.is_empty() and not @is_own_text
 
   progress.erase()
+  my_letters.keep("")
   @uncarved.clear()
   next_tablet(history.next_way([]))
 }

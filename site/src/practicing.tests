@@ -217,3 +217,41 @@ test "letters that can't be kept are still practiced, and the player is told" {
   expect tab.has_text(css("body"), "couldn't be saved")
   expect_j_and_z(play(tab))
 }
+
+// A tablet as it was saved before there were letters to practice.
+const saved_tablet = `{"scores":[{"return_way":"mirrored",`
+  + `"forward":{"letters":35,"ms":20000,"found":["E"],"missed":["Z"],"false_taps":1,`
+  + `"right_answers":2,"wrong_answers":0},`
+  + `"back":{"letters":26,"ms":26000,"found":[],"missed":["E","Z"],"false_taps":0,`
+  + `"right_answers":2,"wrong_answers":0}}]}`
+
+fn ledger(tab: BrowserTab) -> Text {
+  tab.click("Progress")
+  tab.texts(css("tbody tr > *")).join(" | ")
+}
+
+test "older progress opens with an empty box, and my letters last until it's erased" {
+  first = open_blank_tab()
+  first.store(:local, "ox-plows.scores", saved_tablet)
+  first.visit("/")
+  figures = "1 | Mirrored | 105 | 60 | 1 | 3 | 1 | 4 of 4"
+  expect first.value(box) == "" and said(first).is_empty() and ledger(first) == figures
+  first.click("Erase my progress")
+  expect not first.has_text(css("dialog"), "letters to practice")
+  first.click("Cancel")
+  first.click(role(:tab, "Tablet"))
+  first.type(box, "nsz")
+  first.close()
+
+  tab = open_tab("/")
+  expect said(tab) == ["Practicing N, S and Z"] and ledger(tab) == figures
+  tab.click("Erase my progress")
+  expect tab.has_text(css("dialog"), "Your letters to practice will be cleared.")
+  tab.click("Cancel")
+  tab.click(role(:tab, "Tablet"))
+  expect tab.value(box) == "nsz"
+  for button in ["Progress", "Erase my progress", "Erase", "Go to the tablet"] { tab.click(button) }
+  expect tab.value(box) == "" and said(tab).is_empty()
+  tab.reload()
+  expect tab.value(box) == "" and said(tab).is_empty()
+}

@@ -3,6 +3,7 @@ import fields
 import extra/data_table
 import widgets/dialog
 import ../game
+import ../my_letters
 import ../progress
 import ../rules/history { Score }
 import ../rules/tally { total }
@@ -46,6 +47,7 @@ action ask_to_erase() {
 
   var detail = "You'll start again from the first tablet, with empty charts."
   if game.has_text_left { detail += " The rest of your text will be dropped." }
+  if not my_letters.practiced.is_empty() { detail += " Your letters to practice will be cleared." }
   if await dialog.confirm("Erase your progress?", detail, accept: "Erase", is_destructive: true) {
     game.start_over()
   }
