@@ -6,6 +6,7 @@ import ./my_letters
 import ./progress
 import ./rules/accept { to_text }
 import ./rules/history
+import ./rules/practice { Practiced }
 import ./rules/questions { Place }
 import ./rules/round { Round }
 import ./rules/sentences
@@ -16,7 +17,7 @@ import ./rules/wrap { joined }
 
 const idle_limit = 1m
 
-pub var current = made_up_round(history.next_way(progress.scores), [])
+pub var current = made_up_round(history.next_way(progress.scores), my_letters.practiced, [])
 pub var is_own_text = false
 pub var uncarved = bookmark.unread.char_list()
 
@@ -52,16 +53,19 @@ fn now() -> Int { Clock.monotonic_micros() / 1000 }
 
 fn fresh_rng() -> random.Rng { random.new(Random.below(1 << 48)) }
 
-fn carve(edit text: List<Char>, way: ReturnWay) -> Tablet {
+fn carve(edit text: List<Char>, way: ReturnWay, practiced: Practiced) -> Tablet {
   var rng = fresh_rng()
   favored = history.blind_spots(progress.recent)
-  Tablet.carve(edit text, slab(), way, favored, edit rng, practiced: my_letters.practiced)
+  Tablet.carve(edit text, slab(), way, favored, edit rng, practiced: practiced)
 }
 
-fn made_up_round(way: ReturnWay, last_played: [Char]) -> Round {
+fn made_up_round(way: ReturnWay, practiced: Practiced, last_played: [Char]) -> Round {
+  claim result.phase == :ready
+  claim result.tablet.return_way == way and result.tablet.practiced == practiced
+
   var rng = fresh_rng()
-  var text = sentences.compose(slab(), my_letters.practiced, edit rng)
-  tablet = carve(edit text, way)
+  var text = sentences.compose(slab(), practiced, edit rng)
+  tablet = carve(edit text, way, practiced)
   Round(tablet, questions.for_made_up(tablet.lines, last_played, edit rng))
 }
 
@@ -77,7 +81,7 @@ fn set_out(tablet: Tablet, is_mid_word: Bool, take rest: List<Char>) {
 
 // Goes on with the player's own text if there's any left.
 pub fn next_tablet(way: ReturnWay) {
-  claim @current.tablet.return_way == way
+  claim @current.tablet.return_way == way and @current.tablet.practiced == old my_letters.practiced
   claim @is_own_text == not (old @uncarved).is_empty()
   claim if @is_own_text {
     joined(@current.tablet.lines) + @uncarved == old @uncarved
@@ -85,13 +89,14 @@ pub fn next_tablet(way: ReturnWay) {
     @uncarved.is_empty()
   }
 
+  practiced = my_letters.practiced
   @is_own_text = not @uncarved.is_empty()
   if @is_own_text {
     var text = @uncarved
-    tablet = carve(edit text, way)
+    tablet = carve(edit text, way, practiced)
     set_out(tablet, @is_uncarved_mid_word, text)
   } else {
-    @current = made_up_round(way, @last_played)
+    @current = made_up_round(way, practiced, @last_played)
   }
 }
 
@@ -105,6 +110,7 @@ pub fn use_own_text(take text: List<Char>) -> Bool {
   }
 
   claim @is_own_text == (result or old @is_own_text)
+  claim if result { @current.tablet.practiced == old my_letters.practiced }
 
   way = if @current.phase == :finished {
     history.next_way(progress.scores)
@@ -112,7 +118,7 @@ pub fn use_own_text(take text: List<Char>) -> Bool {
     @current.tablet.return_way
   }
 
-  first = carve(edit text, way)
+  first = carve(edit text, way, my_letters.practiced)
   if first.pairs.is_empty() { return false }
   set_out(first, false, text)
   @is_own_text = true
@@ -121,14 +127,27 @@ pub fn use_own_text(take text: List<Char>) -> Bool {
 
 // Brings a tablet that hasn't been started up to date with the player's letters.
 fn follow_letters() {
-  if @current.phase != :ready or @current.tablet.practiced == my_letters.practiced { return }
+  claim if old @current.phase == :ready {
+    @current.phase == :ready and @current.tablet.practiced == old my_letters.practiced
+  } else {
+    identical(@current, old @current)
+  }
+
+  claim @current.tablet.return_way == old @current.tablet.return_way
+
+  // None of the player's own text is skipped or repeated.
+  claim @uncarved == old @uncarved and @is_own_text == old @is_own_text
+  claim if @is_own_text { @current.tablet.lines == old @current.tablet.lines }
+
+  practiced = my_letters.practiced
+  if @current.phase != :ready or @current.tablet.practiced == practiced { return }
   if @is_own_text {
     var rng = fresh_rng()
     favored = history.blind_spots(progress.recent)
-    tablet = @current.tablet.retargeted(my_letters.practiced, favored, edit rng)
+    tablet = @current.tablet.retargeted(practiced, favored, edit rng)
     @current = Round(tablet, @current.questions)
   } else {
-    @current = made_up_round(@current.tablet.return_way, @last_played)
+    @current = made_up_round(@current.tablet.return_way, practiced, @last_played)
   }
 }
 

@@ -8,6 +8,8 @@ pub type Practiced = List<Char> where it.size <= most_letters and it.all(is_lett
 
 // The first three different letters. No byte of any other character is from A to Z.
 pub fn letters_in(typed: Str) -> Practiced {
+  claim result.all_distinct(letter => letter)
+
   var letters = List<Char>()
   for byte in typed.upper_ascii().bytes {
     if byte is 'A'..='Z' and letters.size < most_letters { letters.push_unique(Char(byte)) }

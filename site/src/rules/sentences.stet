@@ -46,6 +46,16 @@ pub const vocabulary: List<Word> = whole_words(
 // Whole sentences that fill the slab's rows, and have the practiced letters. A test sees that this
 // doesn't take long for any three letters, on either of the page's slabs.
 pub fn compose(slab: Slab, practiced: Practiced, edit rng: Rng) -> List<Char> {
+  spec rows = wrap(result, slab.columns)
+  claim rows.size == slab.rows
+  claim every letter in practiced {
+    if is_flippable(letter) {
+      appears_going([letter], rows, true) and appears_going([letter], rows, false)
+    } else {
+      appears_going([letter], rows, true) or appears_going([letter], rows, false)
+    }
+  }
+
   loop {
     text = draft(slab, edit rng)
     lines = wrap(text, slab.columns)

@@ -1,7 +1,9 @@
 // A text that has been laid out in lines, with its targets chosen.
 import random { Rng }
 import ./shapes { Direction, lopsided_letters }
-import ./targets { Line, Pair, Spot, are_apart, leave_no_room, match_where_possible, runs_forward }
+import ./targets {
+  Line, Pair, Spot, are_apart, leave_no_room, match_where_possible, put_first, runs_forward,
+}
 import ./wrap { Columns, joined, wrap }
 
 part proofs/tablet
@@ -28,6 +30,7 @@ pub type Tablet {
   claim every pair in @pairs { pair.forward.line % 2 == 0 and pair.back.line % 2 == 1 }
   claim are_apart(@pairs)
   claim match_where_possible(@pairs, @lines)
+  claim put_first(@pairs, @practiced, @lines)
 
 // Carves the start of `text`, and leaves in it what's left for the next tablet.
 pub fn Tablet.carve(
@@ -67,6 +70,13 @@ pub fn Tablet.carve(
 
 // The same lines, with their targets chosen afresh.
 pub fn Tablet.retargeted(self, practiced: [Char], favored: [Char], edit rng: Rng) -> Tablet {
+  claim result.lines == @lines and result.return_way == @return_way
+  claim result.practiced == practiced
+
+  spec few = max(1, @lines.sum(line => line.size) / 30)
+  claim result.pairs.size == few
+    or (result.pairs.size < few and leave_no_room(result.pairs, result.lines))
+
   pairs = targets.choose(@lines, pairs_wanted(@lines), practiced, favored, edit rng)
   Tablet { ..self, pairs, practiced }
 }

@@ -58,6 +58,30 @@ pub spec fn leave_no_room(pairs: [Pair], lines: [Line]) -> Bool {
   }
 }
 
+pub spec fn Pair.is_of(self, letter: Char) -> Bool {
+  @forward.sign == letter and @back.sign == letter
+}
+
+// Each pair is of one of these letters, and no two are of the same.
+pub spec fn are_one_each(pairs: [Pair], letters: [Char]) -> Bool {
+  (every pair in pairs { pair.is_matched() and letters.has(pair.forward.sign) })
+    and pairs.all_distinct(pair => pair.forward.sign)
+}
+
+// A practiced letter that can be flipped in both directions is, unless those before it took all
+// the room.
+pub spec fn put_first(pairs: [Pair], practiced: [Char], lines: [Line]) -> Bool {
+  every at, letter in practiced {
+    every other: Pair {
+      if other.fits(lines) and other.is_of(letter) {
+        (any pair in pairs { pair.is_of(letter) })
+          or ((every pair in pairs { not pair.has(letter) })
+            and are_one_each(pairs, practiced[..at]))
+      }
+    }
+  }
+}
+
 // The `practiced` letters get a pair each, and then the `favored` ones are used first. Neither is
 // ever chosen at the cost of a match.
 pub fn choose(
@@ -70,6 +94,7 @@ pub fn choose(
   claim every pair in result { pair.fits(lines) }
   claim are_apart(result)
   claim match_where_possible(result, lines)
+  claim put_first(result, practiced, lines)
   claim result.size == wanted or (result.size < wanted and leave_no_room(result, lines))
 
   // Ranking the letters at random gives a Q as good a chance as an E.
@@ -136,18 +161,58 @@ fn best_of(
     open.has(best) and (best.is_matched() or every pair in open { not pair.is_matched() })
   }
 
-  var pool = open.filter(pair => pair.is_matched())
-  if pool.is_empty() { pool = open.list() }
-
-  // An unmatched pair can serve two letters, so a later one may narrow the pool again.
-  for letter in practiced {
-    is_waiting = not chosen.any(pair => pair.has(letter))
-    if is_waiting and pool.any(pair => pair.has(letter)) { pool.retain(pair => pair.has(letter)) }
+  claim every at, letter in practiced {
+    if result is some(best)
+        and (any pair in open { pair.is_of(letter) })
+        and every pair in chosen { not pair.has(letter) } {
+      practiced[..at + 1].has(best.forward.sign)
+        and every pair in chosen { not pair.has(best.forward.sign) }
+    }
   }
 
+  var pool = open.filter(pair => pair.is_matched())
+  if pool.is_empty() { pool = open.list() }
+  pool = most_wanted(pool, chosen, practiced)
   rng.shuffle(edit pool)
   pool.min_by(pair => dullness(pair, chosen, ranking))
 }
+
+// The pairs that have the first practiced letter that isn't yet a target, or all of them if none
+// does. An unmatched pair can serve two letters, so a later one may narrow them again.
+fn most_wanted(pairs: [Pair], chosen: [Pair], practiced: [Char]) -> List<Pair> {
+  claim result.is_empty() == pairs.is_empty() and every pair in result { pairs.has(pair) }
+  claim every at, letter in practiced {
+    if not has_letter(chosen, letter) and has_letter(pairs, letter) {
+      any first in practiced[..at + 1] {
+        not has_letter(chosen, first) and every pair in result { pair.has(first) }
+      }
+    }
+  }
+
+  var pool = pairs.list()
+  for at, letter in practiced {
+    invariant pool.is_empty() == pairs.is_empty() and every pair in pool { pairs.has(pair) }
+    invariant pool == pairs or any first in practiced[..at] {
+      not has_letter(chosen, first) and every pair in pool { pair.has(first) }
+    }
+
+    invariant every before, earlier in practiced[..at] {
+      if not has_letter(chosen, earlier) and has_letter(pairs, earlier) {
+        any first in practiced[..before + 1] {
+          not has_letter(chosen, first) and every pair in pool { pair.has(first) }
+        }
+      }
+    }
+
+    if not has_letter(chosen, letter) and has_letter(pool, letter) {
+      pool = pool.filter(pair => pair.has(letter))
+    }
+  }
+
+  pool
+}
+
+fn has_letter(pairs: [Pair], letter: Char) -> Bool { pairs.any(pair => pair.has(letter)) }
 
 // A good pair is clear of the other targets, and tries a letter that they haven't.
 fn dullness(pair: Pair, chosen: [Pair], ranking: [Char]) -> (Bool, Int, Int) {
