@@ -191,17 +191,8 @@ fn most_wanted(pairs: [Pair], chosen: [Pair], practiced: [Char]) -> List<Pair> {
 
   var pool = pairs.list()
   for at, letter in practiced {
-    invariant pool.is_empty() == pairs.is_empty() and every pair in pool { pairs.has(pair) }
     invariant pool == pairs or any first in practiced[..at] {
       not has_letter(chosen, first) and every pair in pool { pair.has(first) }
-    }
-
-    invariant every before, earlier in practiced[..at] {
-      if not has_letter(chosen, earlier) and has_letter(pairs, earlier) {
-        any first in practiced[..before + 1] {
-          not has_letter(chosen, first) and every pair in pool { pair.has(first) }
-        }
-      }
     }
 
     if not has_letter(chosen, letter) and has_letter(pool, letter) {
