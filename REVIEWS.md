@@ -31,3 +31,34 @@ I saw each of these. README.md tells of all but the last, so they look deliberat
 - **A tablet with no questions can be skimmed.** Paste "The ox needs a rest. " 40 times over, and turn the ox every 0.7 seconds. The headline became "You read mirror writing at 1296 letters a minute".
 - **An unconfirmed tablet can move the speed bars,** by pushing the oldest of the 20 out. One took them from 69 to 100. The last ticket keeps this, so it's listed only for its size.
 - **A few characters are respelled, and not named.** "AT&T [sic] at 25ºC", typed with the ordinal sign º, is carved as "AT AND T (SIC) AT 25OC". The preview shows it.
+
+## 2027-01-09, a second review, at 30f834d
+
+The code hasn't changed since the review above, so I looked elsewhere, again in Chromium. I found nothing wrong in these:
+- **Screens:** windows from 320 by 200 to 2560 by 1400, a phone turned after carving, and dark mode. Every letter of the open line could be hit.
+- **Input:** double clicks and double taps on the ox, with and without reduced motion, a held Enter, digits typed in the paste dialog during the questions, and an input method in the letters box.
+- **Saved work:** progress that's cut short, misshapen or in the oldest format, blocked storage, 5,000 saved tablets, and sorting the table.
+- **Text and time:** a text with broken words, played through reloads that changed the stone's width, each step's delay with a 1 MB text, and a tab frozen for over a minute.
+
+### Bugs
+
+Both are small.
+
+**1. In high-contrast mode, the tablet rings every sign, and the starting card rings none.**
+- Input: turn on forced colors, as Windows' contrast themes do. I emulated `forced-colors: active`. Type "jz", paste the cases' text, and tap only the two Js.
+- Right answer: just the two missed Zs are ringed, as README.md says, and so are the P and R of the card's sample.
+- What it did: every sign, even a space, had a ring of the same color. A miss differed only in a ring of 2 pixels against 1, and the found Js looked like any other letter. The card said "like the two ringed here" with no ring on it. In Progress, the chart's key had the same black dot for all three directions, while its lines kept their colors.
+
+**2. After progress is erased in another tab, Tablet 1 can be upside down.**
+- Input: finish three tablets, and press "Next tablet, upside down". Open the page in a second tab, and erase the progress there. Go back to the first tab, and play the waiting tablet.
+- Right answer: a mirrored tablet, as in the tab that erased. README.md says that the first three are mirrored, and this one hadn't been started.
+- What it did: the card changed to "Tablet 1", but the return lines were still upside down. The result said both "Upside down, you read at 84% of your forward speed" and "Lines turn upside down after 2 more". It was saved as the first tablet, and Progress said "No mirrored line has been timed yet".
+
+### For the owner to decide
+
+I saw each of these. README.md rules none of them out.
+
+- **On a wide screen, made-up tablets understate the return speed.** Their last line, often short, is always a return line, so the same turns and taps are spread over 45 letters against 52. I played 100 tablets at one pace both ways: 0.1 s a letter, 1 s a line and 0.5 s a tap. The result was under 100% of forward speed on 86 of them, with a median of 93% and a range of 76% to 106%. On a phone the median was 100%, and the range 82% to 121%. Should the two directions get about the same number of letters?
+- **A choice that was on the last tablet is always the right one,** since no wrong choice may be. That gave away 101 of 480 questions on made-up tablets, and 73 of 480 on pasted prose. Choosing such a word, and otherwise guessing, confirmed 21 of 120 unread return speeds. README.md gives a lucky guess one in 16. Should those words not be asked either?
+- **A reload during the questions wipes a wrong answer, and a second reading counts in place of the first.** Paste the cases' text, take 9 s a line, answer "I don't know", and reload. The same lines come back. Skimmed at 0.7 s a line and answered from memory, they gave a headline of 1058 letters a minute.
+- **A reload forgets "Or have it mirrored".** Choose it for the next tablet of your own text. After a reload, that tablet is upside down, and the starting card has no way to choose again.
