@@ -44,6 +44,11 @@ fn recognize(drawn: Str, direction: Direction) -> (Char, Bool) {
   panic("no sign is drawn as {drawn}")
 }
 
+// The way that the starting card says the return lines will run.
+pub fn announced_way(tab: BrowserTab) -> ReturnWay {
+  if tab.has_text(css(".signpost"), "upside down") { :inverted } else { :mirrored }
+}
+
 pub fn turn_after(tab: BrowserTab, time: Duration) {
   wait(time)
   tab.click("Turn the ox")

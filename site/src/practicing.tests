@@ -1,6 +1,6 @@
 import test_tabs { BrowserTab, css, open_blank_tab, open_tab, role }
 import ./player {
-  answer_from, four_lines, furrows, look, open_at, paste_in, read_tablet, turn_after,
+  announced_way, answer_from, four_lines, furrows, look, open_at, paste_in, read_tablet, turn_after,
 }
 import ./rules/accept { to_text }
 import ./rules/tablet { ReturnWay }
@@ -197,12 +197,7 @@ test "ten made-up tablets each have my letter flipped, and each starts by Enter"
       expect 0.0 <= place.y and place.y + place.height <= F64(height)
     }
 
-    way: ReturnWay = if tab.has_text(css(".signpost"), "upside down") {
-      :inverted
-    } else {
-      :mirrored
-    }
-
+    way = announced_way(tab)
     tab.press("enter")
     expect play_on(tab, way).targets.count(target => target.starts_with("Q")) == 2
     tab.click(css(".onward .primary"))
