@@ -62,6 +62,7 @@ fn carve(edit text: List<Char>, way: ReturnWay, practiced: Practiced) -> Tablet 
 fn made_up_round(way: ReturnWay, practiced: Practiced, last_played: [Char]) -> Round {
   claim result.phase == :ready
   claim result.tablet.return_way == way and result.tablet.practiced == practiced
+  claim sentences.are_balanced(result.tablet.lines)
 
   var rng = fresh_rng()
   var text = sentences.compose(slab(), practiced, edit rng)
@@ -86,7 +87,7 @@ pub fn next_tablet(way: ReturnWay) {
   claim if @is_own_text {
     joined(@current.tablet.lines) + @uncarved == old @uncarved
   } else {
-    @uncarved.is_empty()
+    @uncarved.is_empty() and sentences.are_balanced(@current.tablet.lines)
   }
 
   practiced = my_letters.practiced

@@ -43,6 +43,15 @@ pub const vocabulary: List<Word> = whole_words(
   Cuts {},
 )
 
+// Each direction has as many turns and targets as the other, so one with fewer letters would look
+// slower.
+pub spec fn are_balanced(lines: [Line]) -> Bool {
+  range_list(0, lines.size)
+      .sum(n => lines[n].count(sign => sign is 'A'..='Z') * if n % 2 == 0 { 1 } else { -1 })
+      .abs()
+    <= 3
+}
+
 // Whole sentences that fill the slab's rows, and have the practiced letters. A test sees that this
 // doesn't take long for any three letters, on either of the page's slabs.
 pub fn compose(slab: Slab, practiced: Practiced, edit rng: Rng) -> List<Char> {

@@ -13,6 +13,19 @@ test "made-up sentences fill one tablet, and have several matched pairs of targe
   expect 3 <= tablet.pairs.size <= 4 and tablet.pairs.all(pair => pair.is_matched())
 }
 
+test "a made-up tablet's directions have the same number of letters, to within three" (seed: Int) {
+  slab = each(Slab { columns: 24, rows: 6 }, Slab { columns: 14, rows: 10 })
+  var rng = random.new(seed)
+  practiced = rng.sample("ABCDEFGHIJKLMNOPQRSTUVWXYZ".char_list(), rng.below(4))
+  var text = compose(slab, practiced, edit rng), letters = [0, 0]
+  tablet = Tablet.carve(edit text, slab, :mirrored, [], edit rng, practiced: practiced)
+  for line in 0..tablet.lines.size {
+    letters[line % 2] += tablet.row(line).count(spot => spot.sign is 'A'..='Z')
+  }
+
+  expect (letters[0] - letters[1]).abs() <= 3
+}
+
 test "a phrase is repeated only when all have been used" {
   var rng = random.new(each(0..10))
   expect pick(["OX", "KING", "QUAIL"], "THE OX AND THE QUAIL", edit rng) == "KING"
