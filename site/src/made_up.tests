@@ -1,32 +1,47 @@
-// Long runs of made-up tablets.
+// Long runs of made-up tablets. Looking at each sign would take minutes, so these ask the page
+// about a whole line at once.
 import test_tabs { BrowserTab, css, open_blank_tab }
-import ./player { Seen, announced_way, answer_from, look, turn_after }
+import ./player { announced_way, answer_from, turn_after }
 import ./rules/accept { to_text }
+import ./rules/shapes { Direction, lopsided_letters, outline, shape }
 
 with test_tabs
 
-fn letters(signs: [Seen]) -> Int { signs.count(seen => seen.sign is 'A'..='Z') }
+// The open line in reading order, from its signs' names, which come just before the ox's.
+fn open_line(tab: BrowserTab, direction: Direction) -> Text {
+  rows = tab.screen().lines().map(row => "{row}")
+  row = rows[(rows.find("[Turn the ox]") else panic("no line is open")) - 1]
+  signs = row.replace(", disabled", "").replace("] [", "").replace("space", " ").char_list()
+  from_left = signs[1..signs.size - 1].list()
+  to_text(if direction == :forward { from_left } else { from_left.reversed() })
+}
 
-fn spelled(signs: [Seen]) -> Text { to_text(signs.map(seen => seen.sign)) }
+fn open_targets(tab: BrowserTab, direction: Direction) -> Int {
+  flipped = lopsided_letters.map(letter => outline(shape(letter, direction, true)))
+  tab.count(css(flipped.map(drawn => ".open .sign path[d='{drawn}']").join(", ")))
+}
+
+fn letters(text: Str) -> Int { text.char_list().count(sign => sign is 'A'..='Z') }
 
 // Starts the waiting tablet and returns its lines. Each takes a second, with a tenth more for each
 // letter and half a second for each target.
-fn plow_evenly(tab: BrowserTab) -> List<List<Seen>> {
+fn plow_evenly(tab: BrowserTab) -> List<Text> {
   way = announced_way(tab)
   tab.click("Start plowing")
-  var lines = List<List<Seen>>()
-  for line in 0..tab.count(css(".line")) {
-    signs = look(tab, if line % 2 == 0 { :forward } else { way })
-    turn_after(tab, 1s + 100ms * letters(signs) + 500ms * signs.count(seen => seen.is_flipped))
-    lines.push(signs)
+  var lines = List<Text>()
+  for number in 0..tab.count(css(".line")) {
+    direction: Direction = if number % 2 == 0 { :forward } else { way }
+    line = open_line(tab, direction)
+    turn_after(tab, 1s + 100ms * letters(line) + 500ms * open_targets(tab, direction))
+    lines.push(line)
   }
 
   lines
 }
 
 // The forward lines and then the return lines.
-fn by_direction(lines: [List<Seen>]) -> List<List<Seen>> {
-  var sides: List<List<Seen>> = [[], []]
+fn by_direction(lines: [Text]) -> List<Text> {
+  var sides: List<Text> = ["", ""]
   for number, line in lines { sides[number % 2] += line }
   sides
 }
@@ -43,16 +58,19 @@ test "at one pace both ways, made-up tablets give about the same speed each way"
   typed = each("", "JPQ")
   tab = open_blank_tab()
   tab.resize(width, height)
+  tab.set_reduced_motion(true)
   tab.visit("/")
   tab.type("Letters to practice", typed.lower_ascii())
   for _ in 0..20 {
     lines = plow_evenly(tab)
-    answer_from(tab, spelled(lines.flatten()))
+    answer_from(tab, lines.join(""))
     sides = by_direction(lines)
     expect lines.size == if width == 390 { 10 } else { 6 }
     expect (letters(sides[0]) - letters(sides[1])).abs() <= 3
     for letter in typed.chars {
-      expect sides.all(side => side.any(seen => seen.sign == letter and seen.is_flipped))
+      for side in [".line:not(.returning)", ".line.returning"] {
+        expect tab.count(css("{side} [aria-label='{letter}, missed']")) > 0
+      }
     }
 
     if width == 1280 { expect 95 <= percentage(tab) <= 105 }
