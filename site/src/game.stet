@@ -53,10 +53,10 @@ fn now() -> Int { Clock.monotonic_micros() / 1000 }
 
 fn fresh_rng() -> random.Rng { random.new(Random.below(1 << 48)) }
 
-fn carve(edit text: List<Char>, way: ReturnWay, practiced: Practiced) -> Tablet {
+fn carve(edit text: List<Char>, stone: Slab, way: ReturnWay, practiced: Practiced) -> Tablet {
   var rng = fresh_rng()
   favored = history.blind_spots(progress.recent)
-  Tablet.carve(edit text, slab(), way, favored, edit rng, practiced: practiced)
+  Tablet.carve(edit text, stone, way, favored, edit rng, practiced: practiced)
 }
 
 fn made_up_round(way: ReturnWay, practiced: Practiced, last_played: [Char]) -> Round {
@@ -64,9 +64,10 @@ fn made_up_round(way: ReturnWay, practiced: Practiced, last_played: [Char]) -> R
   claim result.tablet.return_way == way and result.tablet.practiced == practiced
   claim sentences.are_balanced(result.tablet.lines)
 
+  stone = slab()
   var rng = fresh_rng()
-  var text = sentences.compose(slab(), practiced, edit rng)
-  tablet = carve(edit text, way, practiced)
+  var text = sentences.compose(stone, practiced, edit rng)
+  tablet = carve(edit text, stone, way, practiced)
   Round(tablet, questions.for_made_up(tablet.lines, last_played, edit rng))
 }
 
@@ -94,7 +95,7 @@ pub fn next_tablet(way: ReturnWay) {
   @is_own_text = not @uncarved.is_empty()
   if @is_own_text {
     var text = @uncarved
-    tablet = carve(edit text, way, practiced)
+    tablet = carve(edit text, slab(), way, practiced)
     set_out(tablet, @is_uncarved_mid_word, text)
   } else {
     @current = made_up_round(way, practiced, @last_played)
@@ -119,7 +120,7 @@ pub fn use_own_text(take text: List<Char>) -> Bool {
     @current.tablet.return_way
   }
 
-  first = carve(edit text, way, my_letters.practiced)
+  first = carve(edit text, slab(), way, my_letters.practiced)
   if first.pairs.is_empty() { return false }
   set_out(first, false, text)
   @is_own_text = true

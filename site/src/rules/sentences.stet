@@ -1,12 +1,15 @@
 // Makes up the news of an ancient village. The words lean on J, K, Q and Z, which ordinary English
 // would seldom put to the test.
 import random { Rng }
-import ./alphabet { is_flippable }
+import ./alphabet { is_flippable, is_letter }
 import ./practice { Practiced }
-import ./tablet { Slab, pairs_wanted }
-import ./targets { Line }
+import ./tablet { Slab, lay_out, pairs_wanted }
+import ./targets { Line, runs_forward }
 import ./words { Cuts, Word, appears_going, whole_words }
 import ./wrap { wrap }
+
+// How many more letters one direction may have than the other.
+const most_extra_letters = 3
 
 const traits: List<Text> = [
   "LAZY", "QUICK", "JOLLY", "DIZZY", "QUIET", "JEALOUS", "PROUD", "FRUGAL", "BRAVE", "PUZZLED",
@@ -43,20 +46,22 @@ pub const vocabulary: List<Word> = whole_words(
   Cuts {},
 )
 
+// The letters on these forward lines, less those on these return lines.
+spec fn surplus(lines: [Line]) -> Int {
+  last = lines.last() else return 0
+  letters = last.count(sign => sign is 'A'..='Z')
+  surplus(lines[..lines.size - 1]) + if lines.size % 2 == 1 { letters } else { -letters }
+}
+
 // Each direction has as many turns and targets as the other, so one with fewer letters would look
 // slower.
-pub spec fn are_balanced(lines: [Line]) -> Bool {
-  range_list(0, lines.size)
-      .sum(n => lines[n].count(sign => sign is 'A'..='Z') * if n % 2 == 0 { 1 } else { -1 })
-      .abs()
-    <= 3
-}
+pub spec fn are_balanced(lines: [Line]) -> Bool { surplus(lines).abs() <= 3 }
 
 // Whole sentences that fill the slab's rows, and have the practiced letters. A test sees that this
 // doesn't take long for any three letters, on either of the page's slabs.
 pub fn compose(slab: Slab, practiced: Practiced, edit rng: Rng) -> List<Char> {
-  spec rows = wrap(result, slab.columns)
-  claim rows.size == slab.rows
+  spec rows = lay_out(result, slab)
+  claim rows.size == slab.rows and are_balanced(rows)
   claim every letter in practiced {
     if is_flippable(letter) {
       appears_going([letter], rows, true) and appears_going([letter], rows, false)
@@ -67,9 +72,26 @@ pub fn compose(slab: Slab, practiced: Practiced, edit rng: Rng) -> List<Char> {
 
   loop {
     text = draft(slab, edit rng)
-    lines = wrap(text, slab.columns)
-    if lines.size == slab.rows and can_practice(practiced, lines) { return text }
+    lines = lay_out(text, slab)
+    if lines.size == slab.rows
+        and extra_forward_letters(lines).abs() <= most_extra_letters
+        and can_practice(practiced, lines) {
+      return text
+    }
   }
+}
+
+fn extra_forward_letters(lines: [Line]) -> Int {
+  claim result == surplus(lines)
+
+  var extra = 0
+  for number, line in lines {
+    invariant extra == surplus(lines[..number])
+
+    extra += line.count(is_letter) * if runs_forward(number) { 1 } else { -1 }
+  }
+
+  extra
 }
 
 // Targets are matched by letter, so one that's to be flipped has to be there in both directions.

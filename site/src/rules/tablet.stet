@@ -47,6 +47,7 @@ pub fn Tablet.carve(
   claim result.return_way == return_way and result.practiced == practiced
   claim result.lines.size <= slab.rows + 1
   claim every line in result.lines { 1 <= line.size <= slab.columns }
+  claim if lay_out(old text, slab).size <= slab.rows { result.lines == lay_out(old text, slab) }
 
   // Without a return line there would be nothing to find, and every text would be refused.
   claim (old text).size <= 8 or result.lines.size >= 2
@@ -83,11 +84,16 @@ pub fn Tablet.retargeted(self, practiced: [Char], favored: [Char], edit rng: Rng
 
 pub fn pairs_wanted(lines: [Line]) -> Size { max(1, lines.sum(line => line.size) / signs_per_pair) }
 
+// All of a text's lines, however many tablets they take.
+pub fn lay_out(text: [Char], slab: Slab) -> List<Line> {
+  wrap(text, min(slab.columns, max(fewest_columns, text.size * 2 / 3)))
+}
+
 fn take_lines(edit text: List<Char>, slab: Slab) -> List<Line> {
   claim joined(result) + text == old text
   claim (old text).is_empty() or text.size < (old text).size
 
-  var lines = wrap(text, min(slab.columns, max(fewest_columns, text.size * 2 / 3)))
+  var lines = lay_out(text, slab)
 
   // One line too many is squeezed in, since by itself it would have no line to be paired with.
   rows = if lines.size <= slab.rows + 1 { lines.size } else { slab.rows }
