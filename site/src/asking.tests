@@ -170,6 +170,45 @@ fn wrong_choices(tab: BrowserTab, text: Str) -> List<Text> {
   wrong.sorted()
 }
 
+// Pastes a text and finishes its tablet, and returns the right answers in alphabetical order.
+fn right_answers(tab: BrowserTab, text: Str) -> List<Text> {
+  paste_in(tab, text)
+  tab.click("Start plowing")
+  plow(tab)
+  var right = List<Text>()
+  while is_asking(tab) {
+    word = right_choice(tab, text)
+    right.push(word)
+    tab.click(word)
+  }
+
+  tab.click(css(".onward .primary"))
+  right.sorted()
+}
+
+test "the words that weren't on the last tablet are the ones that are asked" {
+  set_time_limit(120s)
+  tab = open_tab("/")
+  for _ in 0..3 {
+    _ = right_answers(tab, four_lines)
+    expect right_answers(
+      tab,
+      "The lazy baker buried six cups of figs. The proud king seized a bronze ring.",
+    ) == ["BAKER", "CUPS", "KING", "RING"]
+  }
+}
+
+test "the last tablet's words make up the number of questions, when no others are left" {
+  set_time_limit(120s)
+  tab = open_tab("/")
+  _ = right_answers(tab, four_lines)
+  text = "The lazy baker buried six jars of figs. The proud judge seized a bronze ring."
+  asked = right_answers(tab, text)
+  expect asked.size == 4 and asked.has("BAKER") and asked.has("RING")
+  expect [forward_words, return_words].all(words => asked.count(word => words.has(word)) == 1)
+  expect right_answers(tab, text).size == 4
+}
+
 const meadows = "The plowman and his ox dug up the big meadows. ".repeat(3)
 const crops = "Plow, meadow, barley, millet, onions, garlic, lentils, turnips."
 

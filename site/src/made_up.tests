@@ -1,7 +1,7 @@
 // Long runs of made-up tablets. Looking at each sign would take minutes, so these ask the page
 // about a whole line at once.
-import test_tabs { BrowserTab, css, open_blank_tab }
-import ./player { announced_way, answer_from, turn_after }
+import test_tabs { BrowserTab, css, open_blank_tab, open_tab }
+import ./player { announced_way, answer_from, choices, is_asking, right_choice, turn_after }
 import ./rules/accept { to_text }
 import ./rules/shapes { Direction, lopsided_letters, outline, shape }
 
@@ -74,6 +74,46 @@ test "at one pace both ways, made-up tablets give about the same speed each way"
     }
 
     if width == 1280 { expect 95 <= percentage(tab) <= 105 }
+    tab.click(css(".onward .primary"))
+  }
+}
+
+// The words of four letters or more that this side has, and the other hasn't.
+fn could_be_asked(side: Str, other: Str) -> List<Text> {
+  words = to_text(side.char_list().filter(sign => sign is 'A'..='Z' | ' ')).words().list()
+  words.filter(word => word.size >= 4 and not other.contains(word)).map(word => "{word}")
+}
+
+test "no choice was on the tablet before, unless its direction had no other word to ask" {
+  set_time_limit(240s)
+  tab = open_tab("/")
+  tab.set_reduced_motion(true)
+  var before = ""
+  for played in 0..20 {
+    if played % 2 == 1 {
+      tab.type("Letters to practice", ["jq", "z", "kpb"][played % 3])
+    }
+
+    lines = plow_evenly(tab)
+    text = lines.join("")
+    var asked = List<Text>()
+    while is_asking(tab) {
+      right = right_choice(tab, text)
+      expect choices(tab).all(word => word == right or not before.contains(word))
+      asked.push(right)
+      tab.click(right)
+    }
+
+    sides = by_direction(lines)
+    for side in 0..2 {
+      words = could_be_asked(sides[side], sides[1 - side])
+      if words.any(word => asked.has(word) and before.contains(word)) {
+        expect words.all(word => asked.has(word) or before.contains(word))
+      }
+    }
+
+    expect asked.size == 4
+    before = text
     tab.click(css(".onward .primary"))
   }
 }
