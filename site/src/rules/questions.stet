@@ -85,6 +85,15 @@ fn draw(
     every choice in question.choices { choice == question.word or not is_in(choice, last_played) }
   }
 
+  // Nor can it give the answer away, unless its direction had no other word left to ask.
+  claim every question in result {
+    if is_in(question.word, last_played) {
+      every word in askable(lines, cuts, question.is_forward) {
+        is_in(word, last_played) or any other in result { other.word == word }
+      }
+    }
+  }
+
   carved = lines.flatten()
   own = unseen(spare, carved, last_played, edit rng)
   everyday = unseen(everyday_words, carved, last_played, edit rng)

@@ -59,6 +59,25 @@ test "no wrong choice was on the last tablet, even inside a longer word" {
   expect not offered.has("GARLIC") and not offered.has("TURNIPS")
 }
 
+test "a direction offers as few of the last tablet's words as it can, and asks as many" (
+  seed: Int,
+) {
+  var rng = random.new(seed)
+  stock = "OX PLOW PLOWMAN FIGS JARS QUEEN KING BAKING RING SPRING".words().list()
+  text = rng.sample(stock, 3 + rng.below(8)).join(" ")
+  last = rng.sample(stock, rng.below(11)).join(" ")
+  var signs = text.char_list()
+  lines = Tablet.carve(edit signs, wide, :mirrored, [], edit rng).lines
+  questions = ask(text, seed, last_played: last)
+  expect questions.size == ask(text, seed).size
+  for is_forward in [true, false] {
+    fresh = askable(lines, Cuts {}, is_forward).count(word => not last.contains(to_text(word)))
+    going = questions.filter(question => question.is_forward == is_forward)
+    expect (right(going) + wrong(going)).count(word => last.contains(word))
+      == max(0, going.size - fresh)
+  }
+}
+
 test "a piece of a word that's broken across tablets is never offered" {
   seed = each(0..10)
   expect right(ask("SHARE PLOW AS WORLDS", seed, starts_mid_word: true)) == ["PLOW", "WORLDS"]
