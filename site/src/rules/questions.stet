@@ -97,7 +97,7 @@ fn draw(
   carved = lines.flatten()
   own = unseen(spare, carved, last_played, edit rng)
   everyday = unseen(everyday_words, carved, last_played, edit rng)
-  asked = right_words(lines, cuts, edit rng)
+  asked = right_words(lines, cuts, last_played, edit rng)
   var questions = List<Question>(), offered = List<Word>()
   for at, (word, is_forward) in asked {
     invariant questions.map(question => (question.word, question.is_forward)) == asked[..at]
@@ -123,11 +123,21 @@ fn draw(
     questions.push(Question { word, is_forward, choices })
   }
 
+  prove every question in questions { asked.has((question.word, question.is_forward)) }
+  prove every it in asked {
+    any question in questions { question.word == it.0 }
+  }
+
   questions
 }
 
 // The words to ask about, in a random order, and whether each is on a forward line.
-fn right_words(lines: [Line], cuts: Cuts, edit rng: Rng) -> List<(Word, Bool)> {
+fn right_words(
+  lines: [Line],
+  cuts: Cuts,
+  last_played: [Char],
+  edit rng: Rng,
+) -> List<(Word, Bool)> {
   spec each_way = min(2, min(askable(lines, cuts, true).size, askable(lines, cuts, false).size))
   claim result.count(it => it.1) == each_way and result.count(it => not it.1) == each_way
   claim result.all_distinct(it => it.0)
@@ -137,9 +147,18 @@ fn right_words(lines: [Line], cuts: Cuts, edit rng: Rng) -> List<(Word, Bool)> {
       and not appears_going(it.0, lines, not it.1)
   }
 
+  claim every it in result {
+    if is_in(it.0, last_played) {
+      every word in askable(lines, cuts, it.1) {
+        is_in(word, last_played) or result.has((word, it.1))
+      }
+    }
+  }
+
   (forward, back) = (askable(lines, cuts, true), askable(lines, cuts, false))
   count = min(most_each_way, min(forward.size, back.size))
-  (first, second) = (some_of(forward, count, edit rng), some_of(back, count, edit rng))
+  first = some_of(forward, count, last_played, edit rng)
+  second = some_of(back, count, last_played, edit rng)
   var words = first.map(word => (word, true)) + second.map(word => (word, false))
   prove every word in first { not second.has(word) }
   prove words.all_distinct(it => it.0)
@@ -150,13 +169,18 @@ fn right_words(lines: [Line], cuts: Cuts, edit rng: Rng) -> List<(Word, Bool)> {
   words
 }
 
-fn some_of(words: [Word], count: Int, edit rng: Rng) -> List<Word> {
+// Drawn at random, but the words that were on the last tablet come last.
+fn some_of(words: [Word], count: Int, last_played: [Char], edit rng: Rng) -> List<Word> {
   proved require 0 <= count <= words.size and words.all_distinct(word => word)
   claim result.size == count and result.all_distinct(word => word)
   claim every word in result { words.has(word) }
+  claim if any word in result { is_in(word, last_played) } {
+    every word in words { is_in(word, last_played) or result.has(word) }
+  }
 
   var shuffled = words.list()
   rng.shuffle(edit shuffled)
+  shuffled.sort_by(word => appears_in(word, last_played))
   shuffled[..count].list()
 }
 
