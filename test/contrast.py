@@ -4,11 +4,13 @@
 A page test can't turn on forced colors, so this drives Chromium itself, on the built site.
 """
 import collections
+import concurrent.futures
 import contextlib
 import functools
 import http.server
 import json
 import os
+import random
 import shutil
 import subprocess
 import tempfile
@@ -222,6 +224,47 @@ def check_a_pasted_text(theme):
         check_the_key(page)
 
 
+def check_any_play(theme, size):
+    """Taps a made-up tablet at random, and looks at every sign, on open, dimmed and final lines."""
+    with open_page(theme, size) as page:
+        page.click("#plow")
+        for lines_left in reversed(range(len(page.boxes(".line")))):
+            for sign in page.each(".open .sign:enabled", "it.id"):
+                if random.random() < 0.5:
+                    page.click(f"#{sign}")
+            if lines_left == 0:
+                check_the_signs(page)
+            turn(page)
+        shrug(page)
+        check_the_signs(page)
+
+
+def check_any_progress(theme):
+    """Whatever Progress tells by a color or a shadow has to be there still."""
+    def tally(ms):
+        found, missed = (random.choices("BCDEFG", k=3) for _ in range(2))
+        return {"letters": 50, "ms": ms, "found": found, "missed": missed + ["Z"]}
+
+    scores = [
+        {"return_way": way, "forward": tally(10_000), "back": tally(ms)}
+        for way, ms in [("mirrored", 15_000), ("mirrored", 20_000), ("inverted", 30_000)]
+    ]
+    with open_page(theme, (1280, 1200), scores) as page:
+        page.click("[role=tab]:last-of-type")
+        check_the_key(page)
+        for bar in page.boxes(".bar rect:not([width='0']), .gauge div:not([style$=' 0%;'])"):
+            assert ink(page, *bar), "a bar can't be seen"
+        is_blind = page.each(".letters .stone", "it.classList.contains('blind')")
+        assert [mark == "ring" for mark in marks(page, ".letters .stone")] == is_blind
+
+
+def check(theme):
+    check_a_pasted_text(theme)
+    check_any_progress(theme)
+    for size in [(390, 1000), (1280, 800)]:
+        check_any_play(theme, size)
+
+
 class Site(http.server.SimpleHTTPRequestHandler):
     def log_message(self, *_):
         pass
@@ -232,5 +275,6 @@ server = http.server.ThreadingHTTPServer(
 )
 threading.Thread(target=server.serve_forever, daemon=True).start()
 
-for theme in ["light", "dark"]:
-    check_a_pasted_text(theme)
+# Most of the time goes in waiting for the ox, so the themes are checked side by side.
+with concurrent.futures.ThreadPoolExecutor() as pool:
+    list(pool.map(check, ["light", "dark"]))
