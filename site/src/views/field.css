@@ -53,6 +53,13 @@
 .sign.mistaken { animation: shudder 250ms }
 .sign.mistaken::after { content: "×"; position: absolute; inset: auto 0 -5px; line-height: 1; font-weight: 700; text-align: center; color: #b3261a }
 
+/* Forced colors give every button a border, and take away the colors that mark a find. */
+@media (forced-colors: active) {
+  .sign:not(.missed) { border: none }
+  .sign:is(.missed, .found, .mistaken) { color: CanvasText; border-color: CanvasText }
+  .sign.found::after { content: ""; position: absolute; inset: auto 2px -2px; border-top: 4px solid }
+}
+
 .soil {
   background:
     url(/grain.svg),

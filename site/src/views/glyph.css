@@ -21,3 +21,6 @@
 .inscription.returning { flex-direction: row-reverse }
 .inscription > span { flex: 1; min-width: 0 }
 .inscription .missed { border-radius: 0.4rem; box-shadow: 0 0 0 2px currentColor }
+
+/* Forced colors paint no shadows. */
+@media (forced-colors: active) { .inscription .missed { outline: 2px solid } }

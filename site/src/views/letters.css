@@ -10,3 +10,9 @@ small { max-width: 3rem; margin-inline: auto; font-size: 0.8rem; line-height: 1.
 .untried .stone { opacity: 0.4 }
 .gauge { height: 5px; overflow: hidden; border-radius: 3px; background: #8a6d4522 }
 .gauge div { height: 100%; background: #c23b2b }
+
+/* Forced colors paint no shadows or backgrounds. */
+@media (forced-colors: active) {
+  .blind { outline: 2px solid }
+  .gauge { forced-color-adjust: none }
+}

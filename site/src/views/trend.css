@@ -4,6 +4,9 @@ li { list-style: none; font-size: 0.875rem }
 li::before { content: "● "; color: var(--direction) }
 li.hollow::before { content: "○ " }
 
+/* Forced colors leave the chart's alone, so the key has to keep them too. */
+li:not(.hollow)::before { forced-color-adjust: none }
+
 svg { display: block; width: calc(100% - 2.5rem); height: 14rem; margin: 1.25rem 0 1.5rem 2.5rem; overflow: visible }
 text { font-size: 0.78rem; fill: var(--muted-foreground) }
 .speed { text-anchor: end }
