@@ -127,6 +127,47 @@ test "misses count as usual, and hardly noticed letters get the room that mine l
   expect ["JJ", "ZZ"].has(targets[2..].map(target => target.first_bytes(1)).join(""))
 }
 
+// The two in PLOW sit side by side.
+const p_and_l: List<Text> = ["L of LAZY", "P of PROUD", "P of PLOW.", "L of PLOW."]
+
+test "a hardly noticed letter gets the room that mine leave, even right beside one of them" {
+  set_time_limit(120s)
+  tab = open_tab("/")
+  paste_in(tab, "Hello world")
+  _ = play(tab)
+  tab.click("Next tablet, mirrored")
+  is_typed_first = each(true, false)
+  if is_typed_first { tab.type(box, "p") }
+  paste_in(tab, four_lines)
+  if not is_typed_first { tab.type(box, "p") }
+  expect play(tab).targets == p_and_l
+}
+
+test "with an empty box, each hardly noticed letter gets a pair, even side by side" {
+  set_time_limit(120s)
+  tab = open_tab("/")
+  tab.type(box, "pl")
+  paste_in(tab, four_lines)
+  _ = play(tab)
+  tab.click("Progress")
+  expect tab.is_visible("You hardly notice a reversed L or P")
+  tab.click(role(:tab, "Tablet"))
+  tab.click("Next tablet, mirrored")
+  tab.type(box, "")
+  paste_in(tab, four_lines)
+  expect play(tab).targets == p_and_l
+}
+
+test "a letter that becomes hardly noticed in another tab gets a pair on the waiting tablet" {
+  set_time_limit(120s)
+  (waiting, other) = (open_tab("/"), open_tab("/"))
+  waiting.type(box, "p")
+  paste_in(waiting, four_lines)
+  paste_in(other, "Hello world")
+  _ = play(other)
+  expect play(waiting).targets == p_and_l
+}
+
 test "a pause has no box and keeps the targets, and a reload keeps my letters" {
   set_time_limit(120s)
   tab = open_with_j_and_z()
