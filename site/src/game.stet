@@ -55,13 +55,13 @@ fn fresh_rng() -> random.Rng { random.new(Random.below(1 << 48)) }
 
 fn carve(edit text: List<Char>, stone: Slab, way: ReturnWay, practiced: Practiced) -> Tablet {
   var rng = fresh_rng()
-  favored = history.blind_spots(progress.recent)
-  Tablet.carve(edit text, stone, way, favored, edit rng, practiced: practiced)
+  Tablet.carve(edit text, stone, way, progress.hardly_noticed, edit rng, practiced: practiced)
 }
 
 fn made_up_round(way: ReturnWay, practiced: Practiced, last_played: [Char]) -> Round {
   claim result.phase == :ready
   claim result.tablet.return_way == way and result.tablet.practiced == practiced
+  claim result.tablet.favored == old progress.hardly_noticed
   claim sentences.are_balanced(result.tablet.lines)
 
   stone = slab()
@@ -84,6 +84,7 @@ fn set_out(tablet: Tablet, is_mid_word: Bool, take rest: List<Char>) {
 // Goes on with the player's own text if there's any left.
 pub fn next_tablet(way: ReturnWay) {
   claim @current.tablet.return_way == way and @current.tablet.practiced == old my_letters.practiced
+  claim @current.tablet.favored == old progress.hardly_noticed
   claim @is_own_text == not (old @uncarved).is_empty()
   claim if @is_own_text {
     joined(@current.tablet.lines) + @uncarved == old @uncarved
@@ -113,6 +114,7 @@ pub fn use_own_text(take text: List<Char>) -> Bool {
 
   claim @is_own_text == (result or old @is_own_text)
   claim if result { @current.tablet.practiced == old my_letters.practiced }
+  claim if result { @current.tablet.favored == old progress.hardly_noticed }
 
   way = if @current.phase == :finished {
     history.next_way(progress.scores)
@@ -130,7 +132,9 @@ pub fn use_own_text(take text: List<Char>) -> Bool {
 // Brings a tablet that hasn't been started up to date with the player's letters.
 fn follow_letters() {
   claim if old @current.phase == :ready {
-    @current.phase == :ready and @current.tablet.practiced == old my_letters.practiced
+    @current.phase == :ready
+      and @current.tablet.practiced == old my_letters.practiced
+      and @current.tablet.favored == old progress.hardly_noticed
   } else {
     identical(@current, old @current)
   }
@@ -145,8 +149,7 @@ fn follow_letters() {
   if @current.phase != :ready or @current.tablet.practiced == practiced { return }
   if @is_own_text {
     var rng = fresh_rng()
-    favored = history.blind_spots(progress.recent)
-    tablet = @current.tablet.retargeted(practiced, favored, edit rng)
+    tablet = @current.tablet.retargeted(practiced, progress.hardly_noticed, edit rng)
     @current = Round(tablet, @current.questions)
   } else {
     @current = made_up_round(@current.tablet.return_way, practiced, @last_played)

@@ -68,15 +68,14 @@ pub spec fn are_one_each(pairs: [Pair], letters: [Char]) -> Bool {
     and pairs.all_distinct(pair => pair.forward.sign)
 }
 
-// A practiced letter that can be flipped in both directions is, unless those before it took all
+// Each of these letters that can be flipped in both directions is, unless those before it took all
 // the room.
-pub spec fn put_first(pairs: [Pair], practiced: [Char], lines: [Line]) -> Bool {
-  every at, letter in practiced {
+pub spec fn put_first(pairs: [Pair], letters: [Char], lines: [Line]) -> Bool {
+  every at, letter in letters {
     every other: Pair {
       if other.fits(lines) and other.is_of(letter) {
         (any pair in pairs { pair.is_of(letter) })
-          or ((every pair in pairs { not pair.has(letter) })
-            and are_one_each(pairs, practiced[..at]))
+          or ((every pair in pairs { not pair.has(letter) }) and are_one_each(pairs, letters[..at]))
       }
     }
   }
@@ -94,7 +93,7 @@ pub fn choose(
   claim every pair in result { pair.fits(lines) }
   claim are_apart(result)
   claim match_where_possible(result, lines)
-  claim put_first(result, practiced, lines)
+  claim put_first(result, practiced + favored, lines)
   claim result.size == wanted or (result.size < wanted and leave_no_room(result, lines))
 
   // Ranking the letters at random gives a Q as good a chance as an E.

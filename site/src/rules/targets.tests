@@ -99,3 +99,17 @@ test "no fair choice of targets does better by the practiced letters" (seed: Int
   flipped = chosen.flat_map(pair => [pair.forward.sign, pair.back.sign])
   expect chosen.size == count and outcomes.max() == practiced.map(letter => flipped.has(letter))
 }
+
+test "the first pairs go to the practiced letters, and then to the favored ones" (seed: Int) {
+  var rng = random.new(seed)
+  signs = "ABEJQZLP".char_list()
+  lines = List.filled_by(4, _ => List.filled_by(rng.below(8), _ => signs[rng.below(signs.size)]))
+  (practiced, favored) = (rng.sample(signs, rng.below(4)), rng.sample(signs, rng.below(6)))
+  (wanted, forward, back) = (1 + rng.below(5), lines[0] + lines[2], lines[1] + lines[3])
+  due = Set.of(practiced + favored)
+    .keys()
+    .filter(letter => letter != 'A' and forward.has(letter) and back.has(letter))
+
+  chosen = letters(choose(lines, wanted, practiced, favored, edit rng))
+  expect due.first_items(wanted).all(letter => chosen.has("{letter}{letter}"))
+}
