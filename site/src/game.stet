@@ -93,14 +93,16 @@ pub fn next_tablet(way: ReturnWay) {
   }
 
   practiced = my_letters.practiced
-  @is_own_text = not @uncarved.is_empty()
-  if @is_own_text {
+  has_text = not @uncarved.is_empty()
+  if has_text {
     var text = @uncarved
     tablet = carve(edit text, slab(), way, practiced)
     set_out(tablet, @is_uncarved_mid_word, text)
   } else {
     @current = made_up_round(way, practiced, @last_played)
   }
+
+  @is_own_text = has_text
 }
 
 // Returns false, and keeps the tablet in play, if the text's first tablet would have no targets.
@@ -129,7 +131,8 @@ pub fn use_own_text(take text: List<Char>) -> Bool {
   true
 }
 
-// Brings a tablet that hasn't been started up to date with the player's letters.
+// Brings a tablet that hasn't been started up to date with the player's letters, and with those
+// that they hardly notice.
 fn follow_letters() {
   claim if old @current.phase == :ready {
     @current.phase == :ready
@@ -145,11 +148,12 @@ fn follow_letters() {
   claim @uncarved == old @uncarved and @is_own_text == old @is_own_text
   claim if @is_own_text { @current.tablet.lines == old @current.tablet.lines }
 
-  practiced = my_letters.practiced
-  if @current.phase != :ready or @current.tablet.practiced == practiced { return }
+  (practiced, favored) = (my_letters.practiced, progress.hardly_noticed)
+  is_up_to_date = @current.tablet.practiced == practiced and @current.tablet.favored == favored
+  if @current.phase != :ready or is_up_to_date { return }
   if @is_own_text {
     var rng = fresh_rng()
-    tablet = @current.tablet.retargeted(practiced, progress.hardly_noticed, edit rng)
+    tablet = @current.tablet.retargeted(practiced, favored, edit rng)
     @current = Round(tablet, @current.questions)
   } else {
     @current = made_up_round(@current.tablet.return_way, practiced, @last_played)
@@ -198,9 +202,9 @@ task go_on_from_bookmark {
   if not @uncarved.is_empty() { next_tablet(@current.tablet.return_way) }
 }
 
-// The letters may be changed in another tab too.
+// Another tab may change either of these.
 task watch_letters {
-  restart on my_letters.practiced
+  restart on my_letters.practiced, progress.hardly_noticed
 
   follow_letters()
 }

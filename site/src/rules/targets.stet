@@ -81,8 +81,8 @@ pub spec fn put_first(pairs: [Pair], letters: [Char], lines: [Line]) -> Bool {
   }
 }
 
-// The `practiced` letters get a pair each, and then the `favored` ones are used first. Neither is
-// ever chosen at the cost of a match.
+// The `practiced` letters get a pair each, and then the `favored` ones do. Neither is ever chosen
+// at the cost of a match.
 pub fn choose(
   lines: [Line],
   wanted: Size,
@@ -104,7 +104,7 @@ pub fn choose(
       open.has(other) == (other.fits(lines) and every pair in chosen { not pair.overlaps(other) })
     }
 
-    pair = best_of(open, chosen, practiced, ranking, edit rng) else break
+    pair = best_of(open, chosen, practiced, favored, ranking, edit rng) else break
     open = open.filter(other => not pair.overlaps(other))
     chosen.push(pair)
   }
@@ -152,6 +152,7 @@ fn best_of(
   open: [Pair],
   chosen: [Pair],
   practiced: [Char],
+  favored: [Char],
   ranking: [Char],
   edit rng: Rng,
 ) -> Pair? {
@@ -160,37 +161,41 @@ fn best_of(
     open.has(best) and (best.is_matched() or every pair in open { not pair.is_matched() })
   }
 
-  claim every at, letter in practiced {
+  claim every at, letter in practiced + favored {
     if result is some(best)
         and (any pair in open { pair.is_of(letter) })
         and every pair in chosen { not pair.has(letter) } {
-      practiced[..at + 1].has(best.forward.sign)
+      (practiced + favored)[..at + 1].has(best.forward.sign)
         and every pair in chosen { not pair.has(best.forward.sign) }
     }
   }
 
-  var pool = open.filter(pair => pair.is_matched())
-  if pool.is_empty() { pool = open.list() }
-  pool = most_wanted(pool, chosen, practiced)
+  matched = open.filter(pair => pair.is_matched())
+  var pool = if matched.is_empty() {
+    most_wanted(open, chosen, practiced)
+  } else {
+    most_wanted(matched, chosen, practiced + favored)
+  }
+
   rng.shuffle(edit pool)
   pool.min_by(pair => dullness(pair, chosen, ranking))
 }
 
-// The pairs that have the first practiced letter that isn't yet a target, or all of them if none
+// The pairs that have the first of these letters that isn't yet a target, or all of them if none
 // does. An unmatched pair can serve two letters, so a later one may narrow them again.
-fn most_wanted(pairs: [Pair], chosen: [Pair], practiced: [Char]) -> List<Pair> {
+fn most_wanted(pairs: [Pair], chosen: [Pair], letters: [Char]) -> List<Pair> {
   claim result.is_empty() == pairs.is_empty() and every pair in result { pairs.has(pair) }
-  claim every at, letter in practiced {
+  claim every at, letter in letters {
     if not has_letter(chosen, letter) and has_letter(pairs, letter) {
-      any first in practiced[..at + 1] {
+      any first in letters[..at + 1] {
         not has_letter(chosen, first) and every pair in result { pair.has(first) }
       }
     }
   }
 
   var pool = pairs.list()
-  for at, letter in practiced {
-    invariant pool == pairs or any first in practiced[..at] {
+  for at, letter in letters {
+    invariant pool == pairs or any first in letters[..at] {
       not has_letter(chosen, first) and every pair in pool { pair.has(first) }
     }
 
