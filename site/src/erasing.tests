@@ -1,0 +1,64 @@
+// What becomes of one tab's tablet when progress is erased in another.
+import test_tabs { BrowserTab, css, open_tab }
+import ./player {
+  Seen, announced_way, four_lines, look, paste_in, plow, read_tablet, shrug, skim, turn_after,
+}
+import ./rules/accept { to_text }
+
+with test_tabs
+
+fn erase_in_another_tab() {
+  other = open_tab("/")
+  for button in ["Progress", "Erase my progress", "Erase"] { other.click(button) }
+}
+
+fn wait_upside_down() -> BrowserTab {
+  tab = open_tab("/")
+  for _ in 0..3 {
+    paste_in(tab, "Plow, plows")
+    skim(tab)
+  }
+
+  tab.click("Next tablet, upside down")
+  paste_in(tab, four_lines)
+  expect tab.is_visible("Tablet 4, from your own text") and announced_way(tab) == :inverted
+  tab
+}
+
+fn saved_way(tab: BrowserTab) -> Text {
+  tab.click("Progress")
+  tab.texts(css("tbody tr > *"))[1]
+}
+
+test "a waiting tablet becomes mirrored, and keeps its lines in any window" {
+  set_time_limit(120s)
+  tab = wait_upside_down()
+  tab.resize(each(1280, 390), 844)
+  erase_in_another_tab()
+  expect tab.is_visible("Tablet 1, from your own text")
+  expect tab.has_text(css(".signpost"), "in mirror writing") and tab.count(css(".line")) == 4
+  expect read_tablet(tab, :mirrored) == four_lines.upper_ascii()
+  expect to_text(look(tab, :mirrored, signs: "#line-3 .sign").map(it => it.sign)) == "BRONZE PLOW."
+  expect saved_way(tab) == "Mirrored"
+}
+
+test "a started tablet goes on upside down with the same targets, and the next is mirrored" {
+  set_time_limit(120s)
+  tab = wait_upside_down()
+  tab.click("Start plowing")
+  for _ in 0..3 { turn_after(tab, 1s) }
+  seen = [0, 1, 2, 3].map(line => look_at(tab, line))
+  tab.click("Pause")
+  erase_in_another_tab()
+  tab.click("Plow on")
+  expect [0, 1, 2, 3].map(line => look_at(tab, line)) == seen
+  plow(tab)
+  shrug(tab)
+  tab.click("Next tablet, mirrored")
+  expect tab.is_visible("Tablet 2") and announced_way(tab) == :mirrored
+  expect saved_way(tab) == "Upside down"
+}
+
+fn look_at(tab: BrowserTab, line: Int) -> List<Seen> {
+  look(tab, if line % 2 == 0 { :forward } else { :inverted }, signs: "#line-{line} .sign")
+}
