@@ -1,9 +1,12 @@
 // What becomes of one tab's tablet when progress is erased in another.
+import json
 import test_tabs { BrowserTab, css, open_tab }
 import ./player {
-  Seen, announced_way, four_lines, look, paste_in, plow, read_tablet, shrug, skim, turn_after,
+  Seen, announced_way, four_lines, give_up_text, look, open_at, paste_in, plow, read_tablet, shrug,
+  skim, turn_after,
 }
 import ./rules/accept { to_text }
+import ./rules/history { Score }
 
 with test_tabs
 
@@ -61,4 +64,35 @@ test "a started tablet goes on upside down with the same targets, and the next i
 
 fn look_at(tab: BrowserTab, line: Int) -> List<Seen> {
   look(tab, if line % 2 == 0 { :forward } else { :inverted }, signs: "#line-{line} .sign")
+}
+
+test "with fewer than three tablets saved, the next to wait is mirrored, however it's reached" {
+  set_time_limit(120s)
+  (saved, stage) = each((0, "waiting"), (2, "waiting"), (0, "paused"), (2, "asking"))
+  then = each("go on", "paste", "give up", "type", "reload")
+  tab = open_at(:inverted)
+  paste_in(tab, "Hello world")
+  if stage != "waiting" { tab.click("Start plowing") }
+  if stage == "paused" { tab.click("Pause") }
+  if stage == "asking" { plow(tab) }
+
+  // The page hears this as another tab's save.
+  scores = List.filled(saved, Score.from_lines([], :mirrored))
+  tab.store(:local, "ox-plows.scores", `{"scores": ` + json.encode(scores) + "}")
+  match then {
+    "paste" => paste_in(tab, "The ox needs a rest")
+    "give up" if stage != "asking" => give_up_text(tab)
+    "type" if stage == "waiting" => tab.type("Letters to practice", "l")
+    "reload" => tab.reload()
+    else => {}
+  }
+
+  if tab.is_visible("Start plowing") {
+    expect tab.has_text(css(".signpost"), "in mirror writing")
+    tab.click("Start plowing")
+    turn_after(tab, 1s)
+    expect tab.is_visible("Mirrored, from the right")
+  } else {
+    expect stage != "waiting" and tab.count(css("[aria-label='Line 2, upside down']")) == 1
+  }
 }

@@ -44,6 +44,11 @@ pub live has_text_left = not (@unfinished.is_empty() and @uncarved.is_empty())
 live is_left_mid_word = @has_text_left
   and if @unfinished.is_empty() { @is_uncarved_mid_word } else { @is_current_mid_word }
 
+// Whatever led to it, here or in another tab, none of the first three tablets waits upside down.
+tested claim if @current.phase == :ready and progress.scores.size < 3 {
+  @current.tablet.return_way == :mirrored
+}
+
 // A phone gets shorter lines, so that each letter is wide enough to tap.
 fn slab() -> Slab {
   if Window.size().0 < 640 { Slab { columns: 14, rows: 10 } } else { Slab { columns: 24, rows: 6 } }
