@@ -44,6 +44,11 @@ pub live has_text_left = not (@unfinished.is_empty() and @uncarved.is_empty())
 live is_left_mid_word = @has_text_left
   and if @unfinished.is_empty() { @is_uncarved_mid_word } else { @is_current_mid_word }
 
+// Another tab may erase the progress after this one's way was chosen.
+live is_inverted_too_soon = @current.phase == :ready
+  and @current.tablet.return_way == :inverted
+  and progress.scores.size < history.tablets_before_inverted
+
 // Whatever led to it, here or in another tab, none of the first three tablets waits upside down.
 tested claim if @current.phase == :ready and progress.scores.size < 3 {
   @current.tablet.return_way == :mirrored
@@ -165,6 +170,20 @@ fn follow_letters() {
   }
 }
 
+fn follow_progress() {
+  claim if old @current.phase == :ready and old progress.scores.size < 3 {
+    @current.phase == :ready and @current.tablet.return_way == :mirrored
+  } else {
+    identical(@current, old @current)
+  }
+
+  claim @current.tablet.lines == old @current.tablet.lines and @uncarved == old @uncarved
+  claim @current.tablet.pairs == old @current.tablet.pairs
+  claim @current.questions == old @current.questions
+
+  if @is_inverted_too_soon { @current = Round(@current.tablet.mirrored(), @current.questions) }
+}
+
 pub fn drop_own_text() {
   claim @uncarved.is_empty() and not @is_own_text
 
@@ -212,6 +231,12 @@ task watch_letters {
   restart on my_letters.practiced, progress.hardly_noticed
 
   follow_letters()
+}
+
+task watch_progress {
+  run while @is_inverted_too_soon
+
+  follow_progress()
 }
 
 task move_bookmark {

@@ -85,6 +85,8 @@ pub fn Tablet.retargeted(self, practiced: [Char], favored: [Char], edit rng: Rng
   Tablet { ..self, pairs, practiced, favored }
 }
 
+pub fn Tablet.mirrored(self) -> Tablet { Tablet { ..self, return_way: :mirrored } }
+
 pub fn pairs_wanted(lines: [Line]) -> Size { max(1, lines.sum(line => line.size) / signs_per_pair) }
 
 // All of a text's lines, however many tablets they take.
