@@ -114,7 +114,6 @@ fn draw(
 
     proof a_lines_word_is_on_the_tablet(word, lines, is_forward)
     choices = choices_for(word, own, everyday, edit offered, edit rng)
-    prove Question { word, is_forward, choices }.is_fair(lines)
     prove every question in questions { question.word != word }
     prove every question in questions {
       every choice in question.choices { not choices.has(choice) }

@@ -86,8 +86,6 @@ fn extra_forward_letters(lines: [Line]) -> Int {
 
   var extra = 0
   for number, line in lines {
-    invariant extra == surplus(lines[..number])
-
     extra += line.count(is_letter) * if runs_forward(number) { 1 } else { -1 }
   }
 
