@@ -181,7 +181,9 @@ fn follow_progress() {
   claim @current.tablet.pairs == old @current.tablet.pairs
   claim @current.questions == old @current.questions
 
-  if @is_inverted_too_soon { @current = Round(@current.tablet.mirrored(), @current.questions) }
+  if @is_inverted_too_soon {
+    @current = Round(@current.tablet.mirrored(), @current.questions)
+  }
 }
 
 pub fn drop_own_text() {
