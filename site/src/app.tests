@@ -1,5 +1,5 @@
 import test_tabs { BrowserTab, becomes_true, css, open_tab, wait }
-import ./player { look, open_at, paste_in, shrug, skim, turn_after }
+import ./player { look, open_at, paste_in, shrug, skim, turn_after, walk_lines }
 import ./rules/shapes { Direction }
 
 with test_tabs
@@ -10,18 +10,15 @@ test "a made-up tablet draws the same flipped letters in each direction, and eac
   tab = open_at(way)
   expect tab.count(css(".sign")) == 0
   tab.click("Start plowing")
-  var forward = List<Char>(), back = List<Char>()
-  for line in 0..6 {
-    for seen in look(tab, if line % 2 == 0 { :forward } else { way }) {
-      if not seen.is_flipped { continue }
-      tab.click(css(seen.selector))
-      if line % 2 == 0 { forward.push(seen.sign) } else { back.push(seen.sign) }
-    }
-
-    turn_after(tab, 2s)
-  }
+  lines = walk_lines(tab, way, direction => {
+    flipped = look(tab, direction).filter(seen => seen.is_flipped)
+    for seen in flipped { tab.click(css(seen.selector)) }
+    flipped.map(seen => seen.sign)
+  })
 
   shrug(tab)
+  expect lines.size == 6
+  (forward, back) = (lines[0] + lines[2] + lines[4], lines[1] + lines[3] + lines[5])
   expect forward.size >= 3 and forward.sorted() == back.sorted()
   expect tab.count(css(".sign.found")) == forward.size * 2
   expect tab.count(css(".sign.missed, .sign.mistaken")) == 0

@@ -2,10 +2,9 @@
 import json
 import test_tabs { BrowserTab, css, open_tab }
 import ./player {
-  Seen, announced_way, four_lines, give_up_text, look, open_at, paste_in, plow, read_tablet, shrug,
-  skim, turn_after,
+  announced_way, four_lines, give_up_text, look_at, open_at, paste_in, plow, read_tablet, shrug,
+  skim, spelled, turn_after,
 }
-import ./rules/accept { to_text }
 import ./rules/history { Score }
 
 with test_tabs
@@ -41,7 +40,7 @@ test "a waiting tablet becomes mirrored, and keeps its lines in any window" {
   expect tab.is_visible("Tablet 1, from your own text")
   expect tab.has_text(css(".signpost"), "in mirror writing") and tab.count(css(".line")) == 4
   expect read_tablet(tab, :mirrored) == four_lines.upper_ascii()
-  expect to_text(look(tab, :mirrored, signs: "#line-3 .sign").map(it => it.sign)) == "BRONZE PLOW."
+  expect spelled(look_at(tab, 3, :mirrored)) == "BRONZE PLOW."
   expect saved_way(tab) == "Mirrored"
 }
 
@@ -50,20 +49,16 @@ test "a started tablet goes on upside down with the same targets, and the next i
   tab = wait_upside_down()
   tab.click("Start plowing")
   for _ in 0..3 { turn_after(tab, 1s) }
-  seen = [0, 1, 2, 3].map(line => look_at(tab, line))
+  seen = [0, 1, 2, 3].map(line => look_at(tab, line, :inverted))
   tab.click("Pause")
   erase_in_another_tab()
   tab.click("Plow on")
-  expect [0, 1, 2, 3].map(line => look_at(tab, line)) == seen
+  expect [0, 1, 2, 3].map(line => look_at(tab, line, :inverted)) == seen
   plow(tab)
   shrug(tab)
   tab.click("Next tablet, mirrored")
   expect tab.is_visible("Tablet 2") and announced_way(tab) == :mirrored
   expect saved_way(tab) == "Upside down"
-}
-
-fn look_at(tab: BrowserTab, line: Int) -> List<Seen> {
-  look(tab, if line % 2 == 0 { :forward } else { :inverted }, signs: "#line-{line} .sign")
 }
 
 test "with fewer than three tablets saved, the next to wait is mirrored, however it's reached" {

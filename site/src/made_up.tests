@@ -1,7 +1,7 @@
 // Long runs of made-up tablets. Looking at each sign would take minutes, so these ask the page
 // about a whole line at once.
-import test_tabs { BrowserTab, css, open_blank_tab, open_tab }
-import ./player { announced_way, answer_from, choices, is_asking, right_choice, turn_after }
+import test_tabs { BrowserTab, css, open_blank_tab, open_tab, wait }
+import ./player { announced_way, answer_from, choices, is_asking, right_choice, walk_lines }
 import ./rules/accept { to_text }
 import ./rules/shapes { Direction, lopsided_letters, outline, shape }
 
@@ -28,15 +28,11 @@ fn letters(text: Str) -> Int { text.char_list().count(sign => sign is 'A'..='Z')
 fn plow_evenly(tab: BrowserTab) -> List<Text> {
   way = announced_way(tab)
   tab.click("Start plowing")
-  var lines = List<Text>()
-  for number in 0..tab.count(css(".line")) {
-    direction: Direction = if number % 2 == 0 { :forward } else { way }
+  walk_lines(tab, way, direction => {
     line = open_line(tab, direction)
-    turn_after(tab, 1s + 100ms * letters(line) + 500ms * open_targets(tab, direction))
-    lines.push(line)
-  }
-
-  lines
+    wait(100ms * letters(line) + 500ms * open_targets(tab, direction))
+    line
+  })
 }
 
 // The forward lines and then the return lines.

@@ -1,6 +1,7 @@
 // A player for page tests, who knows only what the page draws.
 import json
 import test_tabs { BrowserTab, css, open_blank_tab, open_tab, wait }
+import ./rules/accept { to_text }
 import ./rules/history { Score }
 import ./rules/shapes { Direction, outline, shape }
 import ./rules/tablet { ReturnWay }
@@ -34,6 +35,17 @@ pub fn look(tab: BrowserTab, direction: Direction, signs: Str = ".open .sign") -
   if direction == :forward { seen } else { seen.reversed() }
 }
 
+// The same for any line that's uncovered, open or not.
+pub fn look_at(tab: BrowserTab, line: Int, way: ReturnWay) -> List<Seen> {
+  look(tab, direction_of(line, way), signs: "#line-{line} .sign")
+}
+
+pub fn direction_of(line: Int, way: ReturnWay) -> Direction {
+  if line % 2 == 0 { :forward } else { way }
+}
+
+pub fn spelled(signs: [Seen]) -> Text { to_text(signs.map(seen => seen.sign)) }
+
 fn recognize(drawn: Str, direction: Direction) -> (Char, Bool) {
   for is_flipped in [false, true] {
     for sign in " ABCDEFGHIJKLMNOPQRSTUVWXYZ0123456789.,!?'-".chars {
@@ -57,6 +69,16 @@ pub fn turn_after(tab: BrowserTab, time: Duration) {
 // Turns the ox until no line is left.
 pub fn plow(tab: BrowserTab) {
   while tab.count(css(".line.open")) > 0 { turn_after(tab, 1s) }
+}
+
+// Goes through a started tablet from its first line. `visit` is called while each line is open, and
+// the ox is turned a second later.
+pub fn walk_lines<T: Owned>(tab: BrowserTab, way: ReturnWay, visit: fn(Direction) -> T) -> List<T> {
+  List.filled_by(tab.count(css(".line")), line => {
+    noted = visit(direction_of(line, way))
+    turn_after(tab, 1s)
+    noted
+  })
 }
 
 pub fn is_asking(tab: BrowserTab) -> Bool { tab.count(css(".question")) > 0 }
@@ -114,19 +136,16 @@ pub fn give_up_text(tab: BrowserTab) {
   tab.click("Drop it")
 }
 
+// Finishes a started tablet without tapping, answers rightly, and returns each line's signs.
+pub fn read_lines(tab: BrowserTab, way: ReturnWay) -> List<List<Seen>> {
+  lines = walk_lines(tab, way, direction => look(tab, direction))
+  answer_from(tab, spelled(lines.flatten()))
+  lines
+}
+
 // Starts the tablet that's waiting, finishes it, and returns what its strokes spell in plowing
 // order.
 pub fn read_tablet(tab: BrowserTab, way: ReturnWay) -> Text {
-  var spelled = ""
   tab.click("Start plowing")
-  for line in 0..tab.count(css(".line")) {
-    for seen in look(tab, if line % 2 == 0 { :forward } else { way }) {
-      spelled.push_char(seen.sign)
-    }
-
-    turn_after(tab, 1s)
-  }
-
-  answer_from(tab, spelled)
-  spelled
+  spelled(read_lines(tab, way).flatten())
 }

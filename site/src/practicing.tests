@@ -1,8 +1,8 @@
 import test_tabs { BrowserTab, css, open_blank_tab, open_tab, role }
 import ./player {
-  announced_way, answer_from, four_lines, furrows, look, open_at, paste_in, read_tablet, turn_after,
+  announced_way, four_lines, furrows, look, look_at, open_at, paste_in, read_lines, read_tablet,
+  spelled, turn_after,
 }
-import ./rules/accept { to_text }
 import ./rules/tablet { ReturnWay }
 
 with test_tabs
@@ -15,20 +15,16 @@ data Played { lines: List<Text> = [], targets: List<Text> = [] }
 // Plays from the first line to the result without tapping, and says what was drawn.
 fn play_on(tab: BrowserTab, way: ReturnWay = :mirrored) -> Played {
   var played = Played {}
-  for line in 0..tab.count(css(".line")) {
-    seen = look(tab, if line % 2 == 0 { :forward } else { way })
-    signs = seen.map(one => one.sign)
-    for at, one in seen {
-      if not one.is_flipped { continue }
-      word = to_text(signs).split(' ').list()[signs[..at].count(sign => sign == ' ')]
-      played.targets.push("{one.sign} of {word}")
+  for line in read_lines(tab, way) {
+    words = spelled(line).split(' ').list().map(word => "{word}")
+    for at, seen in line {
+      word = words[line[..at].count(earlier => earlier.sign == ' ')]
+      if seen.is_flipped { played.targets.push("{seen.sign} of {word}") }
     }
 
-    played.lines.push(to_text(signs).trim())
-    turn_after(tab, 1s)
+    played.lines.push(spelled(line).trim())
   }
 
-  answer_from(tab, played.lines.join(" "))
   played
 }
 
@@ -173,13 +169,13 @@ test "a pause has no box and keeps the targets, and a reload keeps my letters" {
   tab = open_with_j_and_z()
   expect tab.is_visible(box)
   tab.click("Start plowing")
-  first = look(tab, :forward, signs: "#line-0 .sign")
+  first = look_at(tab, 0, :mirrored)
   turn_after(tab, 1s)
   second = look(tab, :mirrored)
   tab.click("Pause")
   expect not tab.is_visible(box) and said(tab).is_empty()
   tab.click("Plow on")
-  expect look(tab, :forward, signs: "#line-0 .sign") == first and look(tab, :mirrored) == second
+  expect look_at(tab, 0, :mirrored) == first and look(tab, :mirrored) == second
   tab.reload()
   expect tab.is_visible("Tablet 1, from your own text") and tab.is_visible("Practicing J and Z")
   expect_j_and_z(play(tab))

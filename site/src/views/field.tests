@@ -1,6 +1,6 @@
 // These go by where things lie on the screen, which a style can change without touching the markup.
 import test_tabs { BoundingBox, BrowserTab, becomes_true, css, wait }
-import ../player { look, open_at, paste_in, shrug, skim, turn_after }
+import ../player { look_at, open_at, paste_in, shrug, skim, turn_after }
 import ../rules/shapes { Direction }
 
 with test_tabs
@@ -58,8 +58,8 @@ test "each missed letter gets a ring, no other sign does, and nothing moves" {
 
   // A ring is what lies between a sign's box and its glyph's. test/ink.py sees that it's painted.
   var ringed = List<Char>()
-  for line, direction in [Direction.forward, :mirrored] {
-    for seen in look(tab, direction, signs: "#line-{line} .sign") {
+  for line in 0..2 {
+    for seen in look_at(tab, line, :mirrored) {
       outer = tab.bounding_box(css(seen.selector))
       inner = tab.bounding_box(css("{seen.selector} .glyph"))
       expect outer.height - inner.height == if seen.is_flipped { 4.0 } else { 0.0 }

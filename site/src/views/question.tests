@@ -1,7 +1,8 @@
 // One press gives one answer, and only to a question that the player can see.
 import test_tabs { BrowserTab, css, open_tab, wait }
-import ../player { choices, four_lines, look, paste_in, plow, right_choice, start, turn_after }
-import ../rules/accept { to_text }
+import ../player {
+  choices, four_lines, look_at, paste_in, plow, right_choice, spelled, start, turn_after,
+}
 
 with test_tabs
 
@@ -54,7 +55,7 @@ test "a phone shows each question whole, and the keys choose the words that they
   tab.press("enter")
   var text = ""
   for line in 0..10 {
-    text += to_text(look(tab, if line % 2 == 0 { :forward } else { :mirrored }).map(it => it.sign))
+    text += spelled(look_at(tab, line, :mirrored))
     wait(1s)
     tab.press("down")
   }

@@ -1,6 +1,5 @@
 import test_tabs { css, open_tab }
-import ../player { look, open_at }
-import ../rules/accept { to_text }
+import ../player { look, open_at, spelled }
 import ../rules/alphabet { is_flippable }
 import ../rules/shapes { Direction }
 
@@ -13,7 +12,7 @@ test "the sample runs as the tablet will, and rings the one flipped letter of ea
     (2, way, "THEN RETURNS"),
   ] {
     seen = look(tab, direction, signs: ".sample .inscription:nth-child({number}) > span")
-    expect to_text(seen.map(one => one.sign)) == text
+    expect spelled(seen) == text
     expect seen.filter(one => one.is_flipped).map(one => is_flippable(one.sign)) == [true]
     expect seen.all(one => one.is_flipped == (tab.count(css("{one.selector}.missed")) == 1))
   }
