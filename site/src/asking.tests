@@ -1,8 +1,8 @@
 // The questions that follow a tablet, and what their answers do.
 import test_tabs { BrowserTab, css, open_tab, role, wait }
 import ./player {
-  answer_from, choices, is_asking, open_at, paste_in, plow, shrug, skim, four_lines, read_tablet,
-  right_choice, start, turn_after,
+  answer_from, choices, four_lines, look, note_choices, open_at, paste_in, plow, shrug, skim,
+  read_tablet, right_choice, spelled, start, turn_after, walk_lines,
 }
 import ./rules/sentences { vocabulary }
 
@@ -158,32 +158,14 @@ test "the headline compares three tablets with three, once six speeds count" {
   expect tab.texts(css(".words .figure")) == ["7 of 7", "6 of 7"]
 }
 
-// Answers the questions rightly, and returns the wrong choices in alphabetical order.
-fn wrong_choices(tab: BrowserTab, text: Str) -> List<Text> {
-  var wrong = List<Text>()
-  while is_asking(tab) {
-    right = right_choice(tab, text)
-    wrong.extend(choices(tab).filter(word => word != right))
-    tab.click(right)
-  }
-
-  wrong.sorted()
-}
-
 // Pastes a text and finishes its tablet, and returns the right answers in alphabetical order.
 fn right_answers(tab: BrowserTab, text: Str) -> List<Text> {
   paste_in(tab, text)
   tab.click("Start plowing")
   plow(tab)
-  var right = List<Text>()
-  while is_asking(tab) {
-    word = right_choice(tab, text)
-    right.push(word)
-    tab.click(word)
-  }
-
+  offered = note_choices(tab, text)
   tab.click(css(".onward .primary"))
-  right.sorted()
+  offered.right
 }
 
 test "the words that weren't on the last tablet are the ones that are asked" {
@@ -216,7 +198,7 @@ test "wrong choices come from the unread rest, which is still carved whole" {
   set_time_limit(120s)
   tab = start(meadows + crops)
   plow(tab)
-  expect wrong_choices(tab, "PLOWMAN MEADOWS")
+  expect note_choices(tab, "PLOWMAN MEADOWS").wrong
     == ["BARLEY", "GARLIC", "LENTILS", "MILLET", "ONIONS", "TURNIPS"]
   tab.click("Next tablet, mirrored")
   expect read_tablet(tab, :mirrored) == crops.upper_ascii()
@@ -238,23 +220,19 @@ test "no wrong choice was on the tablet just played, finished or not, until a re
   paste_in(tab, meadows + crops)
   tab.click("Start plowing")
   plow(tab)
-  offered = wrong_choices(tab, "PLOWMAN MEADOWS")
+  offered = note_choices(tab, "PLOWMAN MEADOWS").wrong
   expect ["GARLIC", "BARLEY"].all(word => offered.has(word) == (ending == "reload"))
 }
 
-test "made-up tablets offer their own vocabulary, and nothing from the one before" {
+test "made-up tablets offer only words of their own vocabulary" {
   set_time_limit(120s)
   tab = open_tab("/")
-  before = read_tablet(tab, :mirrored)
-  tab.click("Next tablet, mirrored")
-  tab.click("Start plowing")
-  plow(tab)
-  while is_asking(tab) {
-    offered = choices(tab)
-    expect offered.all(word => vocabulary.has(word.char_list()))
-
-    // Only the right word may have been on both.
-    expect offered.count(word => before.contains(word)) <= 1
-    tab.click("I don't know")
+  for _ in 0..2 {
+    tab.click("Start plowing")
+    text = spelled(walk_lines(tab, :mirrored, direction => look(tab, direction)).flatten())
+    offered = note_choices(tab, text)
+    expect offered.right.size == 4
+    expect (offered.right + offered.wrong).all(word => vocabulary.has(word.char_list()))
+    tab.click("Next tablet, mirrored")
   }
 }

@@ -1,7 +1,7 @@
 // Long runs of made-up tablets. Looking at each sign would take minutes, so these ask the page
 // about a whole line at once.
 import test_tabs { BrowserTab, css, open_blank_tab, open_tab, wait }
-import ./player { announced_way, answer_from, choices, is_asking, right_choice, walk_lines }
+import ./player { Offered, announced_way, answer_from, note_choices, walk_lines }
 import ./rules/accept { to_text }
 import ./rules/shapes { Direction, lopsided_letters, outline, shape }
 
@@ -92,14 +92,8 @@ test "no choice was on the tablet before, unless its direction had no other word
 
     lines = plow_evenly(tab)
     text = lines.join("")
-    var asked = List<Text>()
-    while is_asking(tab) {
-      right = right_choice(tab, text)
-      expect choices(tab).all(word => word == right or not before.contains(word))
-      asked.push(right)
-      tab.click(right)
-    }
-
+    Offered { right: asked, wrong } = note_choices(tab, text)
+    expect not wrong.any(word => before.contains(word))
     sides = by_direction(lines)
     for side in 0..2 {
       words = could_be_asked(sides[side], sides[1 - side])

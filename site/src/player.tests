@@ -81,7 +81,7 @@ pub fn walk_lines<T: Owned>(tab: BrowserTab, way: ReturnWay, visit: fn(Direction
   })
 }
 
-pub fn is_asking(tab: BrowserTab) -> Bool { tab.count(css(".question")) > 0 }
+fn is_asking(tab: BrowserTab) -> Bool { tab.count(css(".question")) > 0 }
 
 pub fn choices(tab: BrowserTab) -> List<Text> { tab.texts(css(".choices span")) }
 
@@ -95,10 +95,24 @@ pub fn right_choice(tab: BrowserTab, text: Str) -> Text {
   word
 }
 
-// Answers all the questions that are left, as someone who has read this text.
-pub fn answer_from(tab: BrowserTab, text: Str) {
-  while is_asking(tab) { tab.click(right_choice(tab, text)) }
+// The choices of all a tablet's questions, in alphabetical order.
+pub data Offered { right: List<Text>, wrong: List<Text> }
+
+// Answers all the questions that are left, as someone who has read this text, and returns what they
+// offered.
+pub fn note_choices(tab: BrowserTab, text: Str) -> Offered {
+  var right = List<Text>(), wrong = List<Text>()
+  while is_asking(tab) {
+    word = right_choice(tab, text)
+    right.push(word)
+    wrong.extend(choices(tab).filter(choice => choice != word))
+    tab.click(word)
+  }
+
+  Offered { right: right.sorted(), wrong: wrong.sorted() }
 }
+
+pub fn answer_from(tab: BrowserTab, text: Str) { _ = note_choices(tab, text) }
 
 pub fn shrug(tab: BrowserTab) {
   while is_asking(tab) { tab.click("I don't know") }
