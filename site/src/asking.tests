@@ -2,7 +2,7 @@
 import test_tabs { BrowserTab, css, open_tab, role, wait }
 import ./player {
   answer_from, choices, four_lines, look, note_choices, open_at, paste_in, plow, shrug, skim,
-  read_tablet, right_choice, spelled, start, turn_after, walk_lines,
+  read_tablet, right_choice, spelled, start, table_rows, turn_after, walk_lines,
 }
 import ./rules/sentences { vocabulary }
 
@@ -108,8 +108,7 @@ test "one return word that isn't known leaves the mirrored speed unconfirmed" {
   tab.click("Progress")
   expect tab.texts(css(".speeds .figure")) == ["105", "–"]
   expect tab.texts(css(".misses .figure")) == ["2 of 2", "2 of 2"]
-  expect tab.texts(css("tbody tr > *")).join(" | ")
-    == "1 | Mirrored | 105 | 60 unconfirmed | 0 | 4 | 0 | 3 of 4"
+  expect table_rows(tab) == ["1 | Mirrored | 105 | 60 unconfirmed | 0 | 4 | 0 | 3 of 4"]
   expect tab.attribute(css(".series .hollow"), "data-tip") == "Mirrored: 60, unconfirmed"
   expect tab.is_visible("No mirrored speed has been confirmed yet")
 }

@@ -1,9 +1,8 @@
 // What becomes of one tab's tablet when progress is erased in another.
-import json
 import test_tabs { BrowserTab, css, open_tab }
 import ./player {
-  announced_way, four_lines, give_up_text, look_at, open_at, paste_in, plow, read_tablet, shrug,
-  skim, spelled, turn_after,
+  announced_way, four_lines, give_up_text, look_at, open_at, paste_in, plow, read_tablet,
+  save_scores, shrug, skim, spelled, table_rows, turn_after,
 }
 import ./rules/history { Score }
 
@@ -27,11 +26,6 @@ fn wait_upside_down() -> BrowserTab {
   tab
 }
 
-fn saved_way(tab: BrowserTab) -> Text {
-  tab.click("Progress")
-  tab.texts(css("tbody tr > *"))[1]
-}
-
 test "a waiting tablet becomes mirrored, and keeps its lines in any window" {
   set_time_limit(120s)
   tab = wait_upside_down()
@@ -41,7 +35,8 @@ test "a waiting tablet becomes mirrored, and keeps its lines in any window" {
   expect tab.has_text(css(".signpost"), "in mirror writing") and tab.count(css(".line")) == 4
   expect read_tablet(tab, :mirrored) == four_lines.upper_ascii()
   expect spelled(look_at(tab, 3, :mirrored)) == "BRONZE PLOW."
-  expect saved_way(tab) == "Mirrored"
+  tab.click("Progress")
+  expect table_rows(tab)[0].starts_with("1 | Mirrored |")
 }
 
 test "a started tablet goes on upside down with the same targets, and the next is mirrored" {
@@ -58,7 +53,8 @@ test "a started tablet goes on upside down with the same targets, and the next i
   shrug(tab)
   tab.click("Next tablet, mirrored")
   expect tab.is_visible("Tablet 2") and announced_way(tab) == :mirrored
-  expect saved_way(tab) == "Upside down"
+  tab.click("Progress")
+  expect table_rows(tab)[0].starts_with("1 | Upside down |")
 }
 
 test "with fewer than three tablets saved, the next to wait is mirrored, however it's reached" {
@@ -70,10 +66,7 @@ test "with fewer than three tablets saved, the next to wait is mirrored, however
   if stage != "waiting" { tab.click("Start plowing") }
   if stage == "paused" { tab.click("Pause") }
   if stage == "asking" { plow(tab) }
-
-  // The page hears this as another tab's save.
-  scores = List.filled(saved, Score.from_lines([], :mirrored))
-  tab.store(:local, "ox-plows.scores", `{"scores": ` + json.encode(scores) + "}")
+  save_scores(tab, List.filled(saved, Score.from_lines([], :mirrored)))
   match then {
     "paste" => paste_in(tab, "The ox needs a rest")
     "give up" if stage != "asking" => give_up_text(tab)

@@ -8,9 +8,14 @@ import ./rules/tablet { ReturnWay }
 
 pub data Seen { sign: Char, is_flipped: Bool, selector: Text }
 
+// A page that's open hears this as another tab's save.
+pub fn save_scores(tab: BrowserTab, played: [Score]) {
+  tab.store(:local, "ox-plows.scores", `{"scores": ` + json.encode(played.list()) + "}")
+}
+
 pub fn open_after(played: [Score]) -> BrowserTab {
   tab = open_blank_tab()
-  tab.store(:local, "ox-plows.scores", `{"scores": ` + json.encode(played.list()) + "}")
+  save_scores(tab, played)
   tab.visit("/")
   tab
 }
@@ -162,4 +167,11 @@ pub fn read_lines(tab: BrowserTab, way: ReturnWay) -> List<List<Seen>> {
 pub fn read_tablet(tab: BrowserTab, way: ReturnWay) -> Text {
   tab.click("Start plowing")
   spelled(read_lines(tab, way).flatten())
+}
+
+// The rows of the table in Progress, from the top, with a bar between each two cells.
+pub fn table_rows(tab: BrowserTab) -> List<Text> {
+  List.filled_by(tab.count(css("tbody tr")), row => {
+    tab.texts(css("tbody tr:nth-child({row + 1}) > *")).join(" | ")
+  })
 }

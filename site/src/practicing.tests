@@ -1,7 +1,7 @@
 import test_tabs { BrowserTab, css, open_blank_tab, open_tab, role }
 import ./player {
   announced_way, four_lines, furrows, look, look_at, open_at, paste_in, read_lines, read_tablet,
-  spelled, turn_after,
+  spelled, table_rows, turn_after,
 }
 import ./rules/tablet { ReturnWay }
 
@@ -251,23 +251,20 @@ test "letters that can't be kept are still practiced, and the player is told" {
 }
 
 // A tablet as it was saved before there were letters to practice.
-const saved_tablet = `{"scores":[{"return_way":"mirrored",`
+const save_with_answers = `{"scores":[{"return_way":"mirrored",`
   + `"forward":{"letters":35,"ms":20000,"found":["E"],"missed":["Z"],"false_taps":1,`
   + `"right_answers":2,"wrong_answers":0},`
   + `"back":{"letters":26,"ms":26000,"found":[],"missed":["E","Z"],"false_taps":0,`
   + `"right_answers":2,"wrong_answers":0}}]}`
 
-fn ledger(tab: BrowserTab) -> Text {
-  tab.click("Progress")
-  tab.texts(css("tbody tr > *")).join(" | ")
-}
-
 test "older progress opens with an empty box, and my letters last until it's erased" {
   first = open_blank_tab()
-  first.store(:local, "ox-plows.scores", saved_tablet)
+  first.store(:local, "ox-plows.scores", save_with_answers)
   first.visit("/")
   figures = "1 | Mirrored | 105 | 60 | 1 | 3 | 1 | 4 of 4"
-  expect first.value(box) == "" and said(first).is_empty() and ledger(first) == figures
+  expect first.value(box) == "" and said(first).is_empty()
+  first.click("Progress")
+  expect table_rows(first) == [figures]
   first.click("Erase my progress")
   expect not first.has_text(css("dialog"), "letters to practice")
   first.click("Cancel")
@@ -276,7 +273,9 @@ test "older progress opens with an empty box, and my letters last until it's era
   first.close()
 
   tab = open_tab("/")
-  expect said(tab) == ["Practicing N, S and Z"] and ledger(tab) == figures
+  expect said(tab) == ["Practicing N, S and Z"]
+  tab.click("Progress")
+  expect table_rows(tab) == [figures]
   tab.click("Erase my progress")
   expect tab.has_text(css("dialog"), "Your letters to practice will be cleared.")
   tab.click("Cancel")

@@ -1,5 +1,5 @@
 import test_tabs { BrowserTab, css, open_blank_tab, open_tab, role }
-import ./player { look, open_after, paste_in, skim, turn_after }
+import ./player { look, open_after, paste_in, skim, table_rows, turn_after }
 import ./rules/tally { Tally }
 
 with test_tabs
@@ -103,7 +103,7 @@ test "an unconfirmed speed is a hollow dot that the line passes by, and the tabl
     == ["12.5%", "75.0%", "62.5%", "50.0%"]
   expect tab.count(css(".series .hollow")) == 2 and tab.count(css(".series circle")) == 8
   expect tab.texts(css(".trend li")).last() == "Unconfirmed: a word was missed"
-  expect tab.texts(css("tbody tr > *")).chunks(8).map(row => row.join(" | ")) == [
+  expect table_rows(tab) == [
     "4 | Upside down | 180 | 80 | 2 | 2 | 3 | –",
     "3 | Mirrored | 360 unconfirmed | 200 | 3 | 1 | 0 | 1 of 2",
     "2 | Mirrored | 300 | 375 unconfirmed | 4 | 2 | 0 | 3 of 4",
@@ -206,14 +206,13 @@ test "a tablet that's played is saved once, under its own way and with its own f
   tab.press("down")
   tab.reload()
   tab.click("Progress")
-  expect tab.texts(css("tbody tr:first-child > *")).join(" | ")
-    == "5 | Upside down | 180 | 40 | 1 | 1 | 2 | –"
+  expect table_rows(tab)[0] == "5 | Upside down | 180 | 40 | 1 | 1 | 2 | –"
   expect tab.texts(css(".misses .figure")) == ["1 of 11", "7 of 8", "2 of 3"]
 }
 
 test "the table lists every tablet, newest first" {
   tab = open_progress(three_tablets)
-  expect tab.texts(css("tbody tr > *")).chunks(8).map(row => row.join(" | ")) == [
+  expect table_rows(tab) == [
     "3 | Mirrored | 360 | 200 | 3 | 1 | 0 | –",
     "2 | Upside down | 180 | 80 | 2 | 2 | 3 | –",
     "1 | Mirrored | 300 | 100 | 3 | 3 | 1 | –",
@@ -226,7 +225,7 @@ test "erasing asks first, and then starts again from a mirrored tablet" {
   expect tab.has_text(css("dialog"), "empty charts")
     and not tab.has_text(css("dialog"), "your text")
   tab.click("Cancel")
-  expect tab.count(css("tbody tr")) == 3
+  expect table_rows(tab).size == 3
   tab.click("Erase my progress")
   tab.click("Erase")
   tab.click("Go to the tablet")
@@ -260,18 +259,18 @@ test "unreadable progress is owned up to until a tablet is finished, and a copy 
   tab.reload()
   expect not tab.is_visible(afresh)
   tab.click("Progress")
-  expect tab.count(css("tbody tr")) == 1
+  expect table_rows(tab).size == 1
   expect tab.stored(:local, "ox-plows.scores.unread") == cut_short
 }
 
-// A tablet as it was saved before any line could be untimed.
-const saved_tablet = `{"scores":[{"return_way":"mirrored",`
+// A tablet as it was saved before there were questions, or any line could be untimed.
+const oldest_save = `{"scores":[{"return_way":"mirrored",`
   + `"forward":{"letters":35,"ms":20000,"found":["E"],"missed":["Z"],"false_taps":1},`
   + `"back":{"letters":26,"ms":21000,"found":[],"missed":["E","Z"],"false_taps":0}}]}`
 
 test "a tablet that was saved before there were questions keeps its speeds, and they count" {
   tab = open_blank_tab()
-  tab.store(:local, "ox-plows.scores", saved_tablet.replace("21000", "26000"))
+  tab.store(:local, "ox-plows.scores", oldest_save.replace("21000", "26000"))
   tab.visit("/")
   tab.click("Progress")
   expect tab.is_visible("You read mirror writing at 60 letters a minute")
@@ -279,25 +278,25 @@ test "a tablet that was saved before there were questions keeps its speeds, and 
   expect tab.texts(css(".speeds .figure")) == ["105", "60"]
   expect tab.texts(css(".words .figure")) == ["–", "–"]
   expect tab.count(css(".series circle")) == 2 and tab.count(css(".hollow")) == 0
-  expect tab.texts(css("tbody tr > *")).join(" | ") == "1 | Mirrored | 105 | 60 | 1 | 3 | 1 | –"
+  expect table_rows(tab) == ["1 | Mirrored | 105 | 60 | 1 | 3 | 1 | –"]
 }
 
 test "however saved progress is damaged, it either opens or the player is told" {
   set_time_limit(120s)
-  cuts = List.filled_by(saved_tablet.size / 16, n => "{saved_tablet.first_bytes(n * 16)}")
+  cuts = List.filled_by(oldest_save.size / 16, n => "{oldest_save.first_bytes(n * 16)}")
   changes = [("mirrored", "forward"), ("35", "-35"), (`"Z"`, "7"), ("back", "bach"), ("]}", "]}]")]
   tab = open_blank_tab()
-  for text in cuts + changes.map(((from, to)) => saved_tablet.replace(from, to)) {
+  for text in cuts + changes.map(((from, to)) => oldest_save.replace(from, to)) {
     tab.store(:local, "ox-plows.scores", text)
     tab.visit("/")
     expect tab.is_visible("Tablet 1") and tab.is_visible(afresh)
   }
 
-  tab.store(:local, "ox-plows.scores", saved_tablet)
+  tab.store(:local, "ox-plows.scores", oldest_save)
   tab.visit("/")
   expect tab.is_visible("Tablet 2") and not tab.is_visible(afresh)
   tab.click("Progress")
-  expect tab.texts(css("tbody tr > *")).join(" | ") == "1 | Mirrored | 105 | 74 | 1 | 3 | 1 | –"
+  expect table_rows(tab) == ["1 | Mirrored | 105 | 74 | 1 | 3 | 1 | –"]
 }
 
 test "the message goes with the first tablet, even if that can't be saved" {

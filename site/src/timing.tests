@@ -1,7 +1,7 @@
 // Which lines are timed, and for how long.
 import random
 import test_tabs { BrowserTab, css, wait }
-import ./player { answer_from, four_lines, paste_in, start, turn_after }
+import ./player { answer_from, four_lines, paste_in, start, table_rows, turn_after }
 
 with test_tabs
 
@@ -67,7 +67,7 @@ test "a direction with no timed line has no speed, and the next tablet is timed 
   expect tab.is_visible("No mirrored line has been timed yet")
   expect tab.count(css(".series.forward circle")) == 1
   expect tab.count(css(".series.mirrored circle")) == 0
-  expect tab.texts(css("tbody tr > *")).join(" | ") == "1 | Mirrored | 60 | – | 1 | 1 | 0 | 2 of 2"
+  expect table_rows(tab) == ["1 | Mirrored | 60 | – | 1 | 1 | 0 | 2 of 2"]
 
   paste_in(tab, "Hello world")
   tab.click("Start plowing")
@@ -101,7 +101,7 @@ test "the resting card warns of an untimed line, and a tablet may have no timed 
   expect tab.texts(css(".speeds .figure")) == ["–", "–"]
   tab.click("Progress")
   expect tab.is_visible("Every tablet") and tab.count(css(".series circle")) == 0
-  expect tab.texts(css("tbody tr > *")).join(" | ") == "1 | Mirrored | – | – | 0 | 2 | 0 | 2 of 2"
+  expect table_rows(tab) == ["1 | Mirrored | – | – | 0 | 2 | 0 | 2 of 2"]
 }
 
 test "a tap or an arrow starts the minute again, even if it changes nothing" {

@@ -1,7 +1,8 @@
 // One press gives one answer, and only to a question that the player can see.
 import test_tabs { BrowserTab, css, open_tab, wait }
 import ../player {
-  choices, four_lines, look_at, paste_in, plow, right_choice, spelled, start, turn_after,
+  choices, four_lines, look_at, paste_in, plow, right_choice, spelled, start, table_rows,
+  turn_after,
 }
 
 with test_tabs
@@ -82,7 +83,7 @@ test "each digit from 1 to 4 is its own word, and 0 is none of them" {
   }
 
   tab.click("Progress")
-  expect tab.texts(css("tbody tr > :last-child")) == ["{known} of 4"]
+  expect table_rows(tab).map(row => row.ends_with("| {known} of 4")) == [true]
 }
 
 fn hold(tab: BrowserTab, key: Str) {
