@@ -1,5 +1,5 @@
-import test_tabs { BrowserTab, becomes_true, css, open_tab, wait }
-import ./player { look, open_at, paste_in, shrug, skim, turn_after, walk_lines }
+import test_tabs { becomes_true, css, open_tab, wait }
+import ./player { look, open_at, shrug, skim, turn_after, walk_lines }
 import ./rules/shapes { Direction }
 
 with test_tabs
@@ -33,127 +33,6 @@ test "a double click on the ox turns it once, and a finished line takes no more 
   expect tab.attribute(css(".line.open"), "aria-label") == "Line 2, mirrored"
   expect tab.count(css(".signs")) == 2
   expect tab.count(css(".line:not(.open) .sign:not([disabled])")) == 0
-}
-
-test "the open line is buried by Pause, by hiding the tab, and by a minute away" {
-  tab = open_tab("/")
-  tab.click("Start plowing")
-  wait(59s)
-  before = look(tab, :forward)
-  expect not before.is_empty()
-  match each("pause", "hide", "idle") {
-    "pause" => tab.click("Pause")
-    "hide" => {
-      tab.hide()
-      tab.show()
-    }
-    else => wait(1s)
-  }
-
-  expect tab.count(css(".sign")) == 0
-  tab.click("Plow on")
-  expect look(tab, :forward) == before
-}
-
-test "a later line is buried with those before it, and the time away isn't counted" {
-  tab = open_tab("/")
-  paste_in(tab, "A town, a man!")
-  tab.click("Start plowing")
-  turn_after(tab, 1s)
-  wait(4s)
-  match each("hide", "progress", "paste") {
-    "hide" => {
-      tab.hide()
-      wait(30s)
-      tab.show()
-    }
-    "progress" => {
-      tab.click("Progress")
-      wait(30s)
-      tab.click("Tablet")
-    }
-    else => {
-      tab.click("Your own text")
-      wait(30s)
-      tab.click("Cancel")
-    }
-  }
-
-  expect tab.count(css(".sign")) == 0
-  tab.click("Plow on")
-  expect tab.count(css("#line-0 .sign")) == 8
-  turn_after(tab, 6s)
-
-  // That's 4 letters in 10 seconds.
-  expect tab.texts(css(".speeds .mirrored .figure")) == ["24"]
-}
-
-test "a pause covers the finished lines, and plowing on brings them back with their marks" {
-  tab = open_tab("/")
-
-  // Only the two Ns can be flipped.
-  paste_in(tab, "Without a town a youth may wait a month to aim at a mammoth")
-  tab.click("Start plowing")
-  for letter in ["N", "Y"] { tab.click(letter) }
-  for _ in 0..2 { turn_after(tab, 1s) }
-  if each(true, false) { tab.click("Pause") } else { wait(1m) }
-  expect tab.count(css(".lines .glyph")) == 0 and tab.count(css(".line .soil")) == 3
-  tab.click("Plow on")
-  expect tab.count(css(".signs")) == 3
-  expect ["N, found", "N, missed", "Y, false tap"].all(mark => tab.is_visible(mark))
-}
-
-test "walking away from an open line doesn't slow its direction" {
-  tab = open_tab("/")
-  paste_in(tab, "A town, a man!")
-  tab.click("Start plowing")
-  wait(5m)
-  tab.click("Plow on")
-  turn_after(tab, 5s)
-  turn_after(tab, 8s)
-  expect tab.texts(css(".speeds .figure")) == ["–", "30"]
-  expect tab.texts(css(".verdict p")) == ["1 line wasn't timed."]
-}
-
-test "a line that's walked away from is untimed, whatever the player did last" {
-  set_time_limit(120s)
-  (left_line, last_act) = (each(0, 1), each("open", "tap", "arrow", "resume"))
-  tab = open_tab("/")
-  paste_in(tab, "A town, a man!")
-  tab.click("Start plowing")
-  for line in 0..2 {
-    if line == left_line and last_act == "open" { walk_away(tab) }
-    wait(4s)
-    match last_act {
-      "tap" => tab.click(css("#sign-{line}-0"))
-      "arrow" => tab.press("right")
-      "resume" => for button in ["Pause", "Plow on"] { tab.click(button) }
-      else => {}
-    }
-
-    if line == left_line and last_act != "open" { walk_away(tab) }
-    turn_after(tab, 6s)
-  }
-
-  // The lines have 5 and 4 letters, and each was read for 10 seconds.
-  expect tab.texts(css(".speeds .figure")) == if left_line == 0 { ["–", "24"] } else { ["30", "–"] }
-}
-
-fn walk_away(tab: BrowserTab) {
-  wait(90s)
-  tab.click("Plow on")
-}
-
-test "a tap or a turn starts the minute again" {
-  tab = open_tab("/")
-  paste_in(tab, "A town, a man!")
-  tab.click("Start plowing")
-  wait(50s)
-  tab.click(each("N", "Turn the ox"))
-  wait(59s)
-  expect not tab.is_visible("The ox is resting")
-  wait(2s)
-  expect tab.is_visible("The ox is resting")
 }
 
 test "lines turn upside down after three tablets, even across a reload" {

@@ -1,7 +1,7 @@
-// Which lines are timed, and for how long.
+// Pausing and resting: what they bury, which lines are timed, and for how long.
 import random
-import test_tabs { BrowserTab, css, wait }
-import ./player { answer_from, four_lines, paste_in, start, table_rows, turn_after }
+import test_tabs { BrowserTab, css, open_tab, wait }
+import ./player { answer_from, four_lines, look, paste_in, start, table_rows, turn_after }
 
 with test_tabs
 
@@ -10,6 +10,101 @@ const wont_be_timed = "this line won't be timed"
 fn let_the_ox_rest(tab: BrowserTab) {
   wait(61s)
   tab.click("Plow on")
+}
+
+test "the open line is buried by Pause, by hiding the tab, and by a minute away" {
+  tab = open_tab("/")
+  tab.click("Start plowing")
+  wait(59s)
+  before = look(tab, :forward)
+  expect not before.is_empty()
+  match each("pause", "hide", "idle") {
+    "pause" => tab.click("Pause")
+    "hide" => {
+      tab.hide()
+      tab.show()
+    }
+    else => wait(1s)
+  }
+
+  expect tab.count(css(".sign")) == 0
+  tab.click("Plow on")
+  expect look(tab, :forward) == before
+}
+
+test "a later line is buried with those before it, and the time away isn't counted" {
+  tab = start("A town, a man!")
+  turn_after(tab, 1s)
+  wait(4s)
+  match each("hide", "progress", "paste") {
+    "hide" => {
+      tab.hide()
+      wait(30s)
+      tab.show()
+    }
+    "progress" => {
+      tab.click("Progress")
+      wait(30s)
+      tab.click("Tablet")
+    }
+    else => {
+      tab.click("Your own text")
+      wait(30s)
+      tab.click("Cancel")
+    }
+  }
+
+  expect tab.count(css(".sign")) == 0
+  tab.click("Plow on")
+  expect tab.count(css("#line-0 .sign")) == 8
+  turn_after(tab, 6s)
+
+  // That's 4 letters in 10 seconds.
+  expect tab.texts(css(".speeds .mirrored .figure")) == ["24"]
+}
+
+test "a pause covers the finished lines, and plowing on brings them back with their marks" {
+  // Only the two Ns can be flipped.
+  tab = start("Without a town a youth may wait a month to aim at a mammoth")
+  for letter in ["N", "Y"] { tab.click(letter) }
+  for _ in 0..2 { turn_after(tab, 1s) }
+  if each(true, false) { tab.click("Pause") } else { wait(1m) }
+  expect tab.count(css(".lines .glyph")) == 0 and tab.count(css(".line .soil")) == 3
+  tab.click("Plow on")
+  expect tab.count(css(".signs")) == 3
+  expect ["N, found", "N, missed", "Y, false tap"].all(mark => tab.is_visible(mark))
+}
+
+test "walking away from an open line doesn't slow its direction" {
+  tab = start("A town, a man!")
+  wait(5m)
+  tab.click("Plow on")
+  turn_after(tab, 5s)
+  turn_after(tab, 8s)
+  expect tab.texts(css(".speeds .figure")) == ["–", "30"]
+  expect tab.texts(css(".verdict p")) == ["1 line wasn't timed."]
+}
+
+test "a line that's walked away from is untimed, whatever the player did last" {
+  set_time_limit(120s)
+  (left_line, last_act) = (each(0, 1), each("open", "tap", "arrow", "resume"))
+  tab = start("A town, a man!")
+  for line in 0..2 {
+    if line == left_line and last_act == "open" { let_the_ox_rest(tab) }
+    wait(4s)
+    match last_act {
+      "tap" => tab.click(css("#sign-{line}-0"))
+      "arrow" => tab.press("right")
+      "resume" => for button in ["Pause", "Plow on"] { tab.click(button) }
+      else => {}
+    }
+
+    if line == left_line and last_act != "open" { let_the_ox_rest(tab) }
+    turn_after(tab, 6s)
+  }
+
+  // The lines have 5 and 4 letters, and each was read for 10 seconds.
+  expect tab.texts(css(".speeds .figure")) == if left_line == 0 { ["–", "24"] } else { ["30", "–"] }
 }
 
 test "a line on which the ox rested counts toward no speed, but its misses count" {
@@ -102,6 +197,16 @@ test "the resting card warns of an untimed line, and a tablet may have no timed 
   tab.click("Progress")
   expect tab.is_visible("Every tablet") and tab.count(css(".series circle")) == 0
   expect table_rows(tab) == ["1 | Mirrored | – | – | 0 | 2 | 0 | 2 of 2"]
+}
+
+test "a tap or a turn starts the minute again" {
+  tab = start("A town, a man!")
+  wait(50s)
+  tab.click(each("N", "Turn the ox"))
+  wait(59s)
+  expect not tab.is_visible("The ox is resting")
+  wait(2s)
+  expect tab.is_visible("The ox is resting")
 }
 
 test "a tap or an arrow starts the minute again, even if it changes nothing" {
