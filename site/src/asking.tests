@@ -1,8 +1,9 @@
 // The questions that follow a tablet, and what their answers do.
 import test_tabs { BrowserTab, css, open_tab, role, wait }
 import ./player {
-  answer_from, choices, four_lines, look, note_choices, open_at, paste_in, plow, shrug, skim,
-  read_tablet, right_choice, spelled, start, table_rows, turn_after, walk_lines,
+  answer_from, begin_hello, choices, four_lines, let_the_ox_rest, look, note_choices, open_at,
+  paste_in, play_hello, plow, shrug, skim, read_tablet, right_choice, spelled, start, table_rows,
+  turn_after, walk_lines,
 }
 import ./rules/sentences { vocabulary }
 
@@ -138,10 +139,8 @@ test "the headline compares three tablets with three, once six speeds count" {
   set_time_limit(120s)
   tab = open_tab("/")
   for played, time in [10s, 10s, 5s, 1s, 5s, 3s, 2s] {
-    if played >= 3 { tab.click("Or have it mirrored") }
-    paste_in(tab, "Hello world")
-    tab.click("Start plowing")
-    for taken in [5s, time] { turn_after(tab, taken) }
+    begin_hello(tab)
+    turn_after(tab, time)
     if played == 3 { _ = miss_one(tab, "Hello world", ["WORLD"], true) }
     answer_from(tab, "Hello world")
     if played == 5 {
@@ -155,6 +154,49 @@ test "the headline compares three tablets with three, once six speeds count" {
   expect tab.is_visible("Your mirror reading has gone from 36 to 90 letters a minute")
   expect tab.texts(css(".speeds .mirrored .figure")) == ["51"]
   expect tab.texts(css(".words .figure")) == ["7 of 7", "6 of 7"]
+}
+
+test "an unconfirmed speed is shown in its own result, and left out of Progress's bars" {
+  set_time_limit(120s)
+  tab = open_tab("/")
+  for _ in 0..7 { play_hello(tab) }
+  begin_hello(tab)
+  turn_after(tab, 1s)
+  _ = miss_one(tab, "Hello world", ["WORLD"], is_guess: false)
+  expect tab.texts(css(".speeds .figure")) == ["60", "300 unconfirmed"]
+  expect tab.texts(css(".speeds .unconfirmed .label")) == ["Mirrored"]
+  expect tab.attribute(css(".speeds .forward rect"), "width") == "20"
+  tab.click("Progress")
+  expect tab.texts(css(".speeds .figure")) == ["60", "30"]
+  expect tab.count(css(".speeds .unconfirmed")) == 0
+  expect tab.texts(css(".words .figure")) == ["8 of 8", "7 of 8"]
+  expect tab.is_visible("Your mirror reading has gone from 30 to 30 letters a minute")
+}
+
+test "the table sorts an unconfirmed speed by its figure, and puts a dash last either way" {
+  set_time_limit(120s)
+  tab = open_tab("/")
+  play_hello(tab)
+  begin_hello(tab)
+  let_the_ox_rest(tab)
+  turn_after(tab, 1s)
+  answer_from(tab, "Hello world")
+  begin_hello(tab)
+  turn_after(tab, 2s)
+  _ = miss_one(tab, "Hello world", ["WORLD"], is_guess: false)
+  play_hello(tab, second_line: 5s)
+  (first, second, third, fourth) = (
+    "1 | Mirrored | 60 | 30 | 0 | 2 | 0 | 2 of 2",
+    "2 | Mirrored | 60 | – | 0 | 2 | 0 | 2 of 2",
+    "3 | Mirrored | 60 | 150 unconfirmed | 0 | 2 | 0 | 1 of 2",
+    "4 | Mirrored | 60 | 60 | 0 | 2 | 0 | 2 of 2",
+  )
+
+  tab.click("Progress")
+  tab.click("Return speed")
+  expect table_rows(tab) == [first, fourth, third, second]
+  tab.click("Return speed")
+  expect table_rows(tab) == [third, fourth, first, second]
 }
 
 // Pastes a text and finishes its tablet, and returns the right answers in alphabetical order.

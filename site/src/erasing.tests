@@ -1,8 +1,8 @@
 // What becomes of one tab's tablet when progress is erased in another.
 import test_tabs { BrowserTab, css, open_tab }
 import ./player {
-  announced_way, four_lines, give_up_text, look_at, open_at, paste_in, plow, read_tablet,
-  save_scores, shrug, skim, spelled, table_rows, turn_after,
+  announced_way, four_lines, furrows, give_up_text, look_at, open_at, paste_in, play_hello, plow,
+  read_lines, read_tablet, save_scores, shrug, skim, spelled, table_rows, turn_after,
 }
 import ./rules/history { Score }
 
@@ -55,6 +55,40 @@ test "a started tablet goes on upside down with the same targets, and the next i
   expect tab.is_visible("Tablet 2") and announced_way(tab) == :mirrored
   tab.click("Progress")
   expect table_rows(tab)[0].starts_with("1 | Upside down |")
+}
+
+test "a waiting made-up tablet becomes a mirrored first one, with an empty box" {
+  set_time_limit(120s)
+  tab = open_tab("/")
+  for _ in 0..3 { play_hello(tab) }
+  tab.click("Next tablet, upside down")
+  tab.type("Letters to practice", "jq")
+  expect tab.is_visible("Tablet 4") and announced_way(tab) == :inverted
+  erase_in_another_tab()
+  expect tab.is_visible("Tablet 1") and tab.value("Letters to practice") == ""
+  expect tab.has_text(css(".signpost"), "in mirror writing")
+  tab.click("Start plowing")
+  letters = read_lines(tab, :mirrored).map(line => line.count(seen => seen.sign is 'A'..='Z'))
+  expect letters.size == 6
+  expect (letters[0] + letters[2] + letters[4] - letters[1] - letters[3] - letters[5]).abs() <= 3
+}
+
+test "a long text keeps its place when a tablet that was chosen upside down becomes mirrored" {
+  set_time_limit(120s)
+  tab = open_tab("/")
+  for _ in 0..3 { play_hello(tab) }
+  paste_in(tab, furrows(28))
+  fourth = read_tablet(tab, :inverted)
+  expect fourth == "{furrows(12)}, "
+  tab.click("Or have it upside down")
+  expect announced_way(tab) == :inverted
+  erase_in_another_tab()
+  expect tab.is_visible("Tablet 1, from your own text") and announced_way(tab) == :mirrored
+  first = read_tablet(tab, :mirrored)
+  expect fourth + first == "{furrows(24)}, "
+  tab.click("Next tablet, mirrored")
+  expect tab.is_visible("Tablet 2, from your own text")
+  expect fourth + first + read_tablet(tab, :mirrored) == furrows(28)
 }
 
 test "with fewer than three tablets saved, the next to wait is mirrored, however it's reached" {

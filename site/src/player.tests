@@ -71,6 +71,11 @@ pub fn turn_after(tab: BrowserTab, time: Duration) {
   tab.click("Turn the ox")
 }
 
+pub fn let_the_ox_rest(tab: BrowserTab) {
+  wait(61s)
+  tab.click("Plow on")
+}
+
 // Turns the ox until no line is left.
 pub fn plow(tab: BrowserTab) {
   while tab.count(css(".line.open")) > 0 { turn_after(tab, 1s) }
@@ -148,6 +153,21 @@ pub fn start(text: Str) -> BrowserTab {
   paste_in(tab, text)
   tab.click("Start plowing")
   tab
+}
+
+// Starts "Hello world" as a mirrored tablet, and takes 5 seconds on its first line.
+pub fn begin_hello(tab: BrowserTab) {
+  if tab.is_visible("Or have it mirrored") { tab.click("Or have it mirrored") }
+  paste_in(tab, "Hello world")
+  tab.click("Start plowing")
+  turn_after(tab, 5s)
+}
+
+// This taps nothing and answers rightly, so playing it once makes L hardly noticed.
+pub fn play_hello(tab: BrowserTab, second_line: Duration = 10s) {
+  begin_hello(tab)
+  turn_after(tab, second_line)
+  answer_from(tab, "Hello world")
 }
 
 pub fn give_up_text(tab: BrowserTab) {

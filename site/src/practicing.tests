@@ -1,7 +1,7 @@
 import test_tabs { BrowserTab, css, open_blank_tab, open_tab, role }
 import ./player {
-  announced_way, four_lines, furrows, look, look_at, open_at, paste_in, read_lines, read_tablet,
-  spelled, table_rows, turn_after,
+  announced_way, four_lines, furrows, look, look_at, open_at, paste_in, play_hello, read_lines,
+  read_tablet, spelled, table_rows, turn_after,
 }
 import ./rules/tablet { ReturnWay }
 
@@ -152,6 +152,41 @@ test "with an empty box, each hardly noticed letter gets a pair, even side by si
   tab.type(box, "")
   paste_in(tab, four_lines)
   expect play(tab).targets == p_and_l
+}
+
+// Opens each line of a text's tablet, and returns its flipped letters. The tablet is left
+// unfinished, so that the same letters stay hardly noticed.
+fn flipped_by_line(tab: BrowserTab, text: Str) -> List<Text> {
+  paste_in(tab, text)
+  tab.click("Start plowing")
+  lines = tab.count(css(".line"))
+  for _ in 1..lines { turn_after(tab, 1s) }
+  List.filled_by(lines, line => spelled(look_at(tab, line, :mirrored).filter(it => it.is_flipped)))
+}
+
+test "when no letter can be matched, the forward target is a hardly noticed one" {
+  set_time_limit(120s)
+  tab = open_tab("/")
+  play_hello(tab)
+  for _ in 0..8 {
+    flipped = flipped_by_line(tab, "Lazy fog bank")
+    expect flipped.size == 2 and flipped[0] == "L"
+  }
+
+  expect [0, 1].map(line => spelled(look_at(tab, line, :mirrored))) == ["LAZY ", "FOG BANK"]
+}
+
+test "once every letter has a pair, a hardly noticed one is the first to get another" {
+  set_time_limit(120s)
+  tab = open_tab("/")
+  play_hello(tab)
+  for _ in 0..5 {
+    flipped = flipped_by_line(tab, "Owl at a mouth to tame ".repeat(4))
+    expect flipped.size == 4
+    for first in 0..2 {
+      expect [flipped[first], flipped[first + 2]].sorted() == ["L", "LE"]
+    }
+  }
 }
 
 test "a letter that becomes hardly noticed in another tab gets a pair on the waiting tablet" {

@@ -1,5 +1,8 @@
-import test_tabs { css, open_blank_tab, open_tab, role }
-import ./player { furrows, give_up_text, look, paste_in, plow, read_tablet, skim, turn_after }
+import test_tabs { BrowserTab, css, open_blank_tab, open_tab, role }
+import ./player {
+  Seen, furrows, give_up_text, look, note_choices, paste_in, plow, read_tablet, skim, spelled,
+  turn_after, walk_lines,
+}
 
 with test_tabs
 
@@ -156,4 +159,46 @@ test "the end of a word that the last tablet broke off isn't asked about, even a
   tab.click("Start plowing")
   plow(tab)
   expect tab.is_visible("Question 1 of {if moment == "new text" { 4 } else { 2 }}")
+}
+
+// Plays a tablet whose SHARE ends a word that began on an earlier one, and returns its lines.
+fn play_the_end_of_a_word(tab: BrowserTab) -> List<List<Seen>> {
+  tab.click("Start plowing")
+  lines = walk_lines(tab, :mirrored, direction => look(tab, direction))
+  expect lines.map(line => spelled(line)) == ["SHARE PLOW AS ", "WORLDS FIGS"]
+  asked = note_choices(tab, spelled(lines.flatten())).right
+  expect asked == ["PLOW", "WORLDS"] or asked == ["FIGS", "PLOW"]
+  lines
+}
+
+test "a word that began two tablets ago isn't asked, after new letters, a refusal and a reload" {
+  set_time_limit(120s)
+  tab = open_tab("/")
+  paste_in(tab, "N".repeat(288) + "share plow as worlds figs")
+  for _ in 0..2 {
+    skim(tab)
+    tab.click("Next tablet, mirrored")
+  }
+
+  tab.type("Letters to practice", "s")
+  paste_in(tab, "Wait, a mammoth?")
+  expect tab.has_text(role(:alert), "nothing to find")
+  tab.click("Cancel")
+  tab.reload()
+  expect tab.is_visible("Tablet 3, from your own text")
+  expect tab.stored(:session, "ox-plows.unread") == `"SHARE PLOW AS WORLDS FIGS"`
+  expect tab.stored(:session, "ox-plows.mid-word") == "true"
+  lines = play_the_end_of_a_word(tab)
+  expect lines.map(line => spelled(line.filter(seen => seen.is_flipped))) == ["S", "S"]
+}
+
+test "a tab's saved place opens mid-word, and is cleared once its text is finished" {
+  tab = open_blank_tab()
+  tab.store(:session, "ox-plows.unread", `"SHARE PLOW AS WORLDS FIGS"`)
+  tab.store(:session, "ox-plows.mid-word", "true")
+  tab.visit("/")
+  expect tab.is_visible("Tablet 1, from your own text")
+  _ = play_the_end_of_a_word(tab)
+  expect tab.stored(:session, "ox-plows.unread") == `""`
+  expect tab.stored(:session, "ox-plows.mid-word") == "false"
 }

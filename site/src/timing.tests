@@ -1,16 +1,13 @@
 // Pausing and resting: what they bury, which lines are timed, and for how long.
 import random
-import test_tabs { BrowserTab, css, open_tab, wait }
-import ./player { answer_from, four_lines, look, paste_in, start, table_rows, turn_after }
+import test_tabs { css, open_tab, wait }
+import ./player {
+  answer_from, four_lines, let_the_ox_rest, look, paste_in, start, table_rows, turn_after,
+}
 
 with test_tabs
 
 const wont_be_timed = "this line won't be timed"
-
-fn let_the_ox_rest(tab: BrowserTab) {
-  wait(61s)
-  tab.click("Plow on")
-}
 
 test "the open line is buried by Pause, by hiding the tab, and by a minute away" {
   tab = open_tab("/")
