@@ -1,134 +1,97 @@
 #!/usr/bin/env python3
-"""Checks what's painted, in pictures of the page. A page test can see only where each box lies."""
-import json
-import re
-import statistics
-import struct
-import subprocess
-import zlib
+"""Checks what's painted in ordinary colors. No check here rests on a hue."""
+import contextlib
+
+from browser import (
+    contrast, luminance, open_page, paste_in, ringed_sides, show_progress, shrug, turn,
+)
 
 
-def read_png(path):
-    """Returns the luminance of each pixel, row by row. Hue is dropped, so no check rests on it."""
-    with open(path, "rb") as file:
-        data = file.read()
-    width, height, depth, kind = struct.unpack(">IIBB", data[16:26])
-    assert depth == 8 and kind in (2, 6), "Chromium's pictures are 8-bit RGB or RGBA"
-    step, packed, at = 3 if kind == 2 else 4, b"", 8
-    while at < len(data):
-        size, name = struct.unpack(">I4s", data[at:at + 8])
-        if name == b"IDAT":
-            packed += data[at + 8:at + 8 + size]
-        at += size + 12
-
-    linear = [v / 3294.6 if v <= 10 else ((v / 255 + 0.055) / 1.055) ** 2.4 for v in range(256)]
-    raw, stride = zlib.decompress(packed), width * step + 1
-    rows, above = [], bytes(step + stride)
-    for start in range(0, height * stride, stride):
-        method, row = raw[start], bytearray(step) + raw[start + 1:start + stride]
-        for i in range(step, len(row)):
-            left, up, corner = row[i - step], above[i], above[i - step]
-            if method == 4:
-                guess = min(left, up, corner, key=lambda near: abs(left + up - corner - near))
-            else:
-                guess = (0, left, up, (left + up) // 2)[method]
-            row[i] = (row[i] + guess) % 256
-        rows.append([
-            0.2126 * linear[row[i]] + 0.7152 * linear[row[i + 1]] + 0.0722 * linear[row[i + 2]]
-            for i in range(step, len(row), step)
-        ])
-        above = row
-    return rows
+def ground_of(page, box):
+    """The color in a box that's of median lightness."""
+    colors = sorted(page.pixels(*box), key=luminance)
+    return colors[len(colors) // 2]
 
 
-def photograph(size, steps, *selectors):
-    """Takes a page test's steps. Returns the picture, and then the boxes of each selector."""
-    boxes = ", ".join(f'tab.bounding_boxes(css("{selector}"))' for selector in selectors)
-    line = (
-        f'tab = open_blank_tab(); tab.resize{size}; tab.set_reduced_motion(true); tab.visit("/"); '
-        f'{steps}; tab.screenshot("ink"); [{boxes}]'
+def contrasts(page, box, ground):
+    return [contrast(color, ground) for color in page.pixels(*box)]
+
+
+@contextlib.contextmanager
+def plowed(size, text, turns):
+    """The page and its picture, after so many turns of a pasted text and any questions."""
+    with open_page(size) as page:
+        paste_in(page, text)
+        page.click("#plow")
+        for _ in range(turns):
+            turn(page)
+        shrug(page)
+        page.photograph()
+        yield page
+
+
+def skimmed(letters, seconds, wrong_answers):
+    """A saved tablet on which nothing was found, with these letters forward and back."""
+    forward, back = (
+        {"letters": count, "ms": seconds * 1000, "missed": ["L"], "wrong_answers": wrong_answers}
+        for count in letters
     )
-    run = subprocess.run(
-        ["stet", "eval", "site/src/app.stet", "--for", "2m", "-v"],
-        input=line, capture_output=True, text=True,
-    )
-    answer = re.search(r"=> (\[\[.*\]\])$", run.stdout, re.MULTILINE)
-    assert answer, run.stdout + run.stderr
-    found = json.loads(re.sub(r"BoundingBox |\w+: ", "", answer[1]).translate({123: "[", 125: "]"}))
-    assert all(found), f"one of {selectors} matches nothing"
-    return read_png("tmp/screenshots/ink.png"), *found
-
-
-def pixels(picture, x, y, width, height):
-    rows = picture[round(y):round(y + height)]
-    return [pixel for row in rows for pixel in row[round(x):round(x + width)]]
-
-
-def contrasts(picture, part, whole):
-    """How well each pixel of one box stands out from the ground of another, by WCAG's ratio."""
-    ground = statistics.median(pixels(picture, *whole))
-    return [(ground + 0.05) / (pixel + 0.05) for pixel in pixels(picture, *part)]
+    return {"return_way": "mirrored", "forward": forward, "back": back}
 
 
 def check_the_table_has_a_margin(size):
-    steps = 'skim(tab); tab.click("Progress"); tab.scroll_by(css(".trend"), 0.0, 3000.0); wait(1s)'
-    picture, [(left, _, across, _)], rows = photograph(size, steps, ".panel > header", "tr")
-    for row in rows:
-        _, y, width, height = row
-        assert width < across + 1, f"at {size}, the table doesn't fit its panel"
-        assert max(contrasts(picture, (left, y + 4, across, height - 8), row)) > 3, "a row is blank"
-        for x in (left, left + across - 8):
-            ink = max(contrasts(picture, (x, y + 4, 8, height - 8), row))
-            assert ink < 1.5, f"at {size}, text is within 8 pixels of the table's edge"
+    # Speeds of over 1,000 that are unconfirmed make a wide row.
+    with open_page(size, [skimmed((52, 51), 3, wrong_answers=2)]) as page:
+        show_progress(page)
+        page.each("table", "it.scrollIntoView()")
+        page.photograph()
+        [(left, _, across, _)] = page.boxes(".panel > header")
+        for row in page.boxes("tr"):
+            _, y, width, height = row
+            ground = ground_of(page, row)
+            assert width < across + 1, f"at {size}, the table doesn't fit its panel"
+            inside = contrasts(page, (left, y + 4, across, height - 8), ground)
+            assert max(inside) > 3, "a row is blank"
+            for x in (left, left + across - 8):
+                edge = contrasts(page, (x, y + 4, 8, height - 8), ground)
+                assert max(edge) < 1.5, f"at {size}, text is within 8 pixels of the table's edge"
 
 
 def check_every_sign_shows(size, turns):
-    steps = (
-        'paste_in(tab, "The lazy ox, it seems. Buried six jars"); tab.click("Start plowing"); '
-        f"for _ in 0..{turns} {{ turn_after(tab, 1s) }}; shrug(tab)"
-    )
-    picture, signs = photograph(size, steps, ".sign")
-    for sign in signs:
-        dark = sum(ratio >= 2 for ratio in contrasts(picture, sign, sign))
-        assert dark >= 6, f"at {size}, after {turns} turns, {sign} has only {dark} dark pixels"
+    with plowed(size, "The lazy ox, it seems. Buried six jars", turns) as page:
+        for sign in page.boxes(".sign"):
+            dark = sum(ratio >= 2 for ratio in contrasts(page, sign, ground_of(page, sign)))
+            assert dark >= 6, f"at {size}, after {turns} turns, {sign} has only {dark} dark pixels"
 
 
 def check_just_the_missed_are_ringed(size):
-    steps = (
-        'paste_in(tab, "Hello world"); tab.click("Start plowing"); '
-        "for _ in 0..2 { turn_after(tab, 1s) }; shrug(tab)"
-    )
-    flipped = ".sign[aria-label='L, missed']"
-    picture, missed, signs = photograph(size, steps, flipped, ".sign")
-    assert len(missed) == 2
-    for sign in signs:
-        x, y, width, height = sign
-        sides = [
-            (x + width / 2, y, 2, 3), (x + width / 2, y + height - 3, 2, 3),
-            (x, y + height / 2, 3, 2), (x + width - 3, y + height / 2, 3, 2),
-        ]
-        top, bottom, left, right = [max(contrasts(picture, side, sign)) >= 3 for side in sides]
-        if sign in missed:
-            assert top and bottom and left and right, f"at {size}, a missed letter has no ring"
-        else:
-            # Its left or right may be a neighbor's ring.
-            assert not top and not bottom, f"at {size}, a sign that wasn't missed has a ring"
+    with plowed(size, "Hello world", 2) as page:
+        missed = page.boxes(".sign[aria-label='L, missed']")
+        assert len(missed) == 2
+        for sign in page.boxes(".sign"):
+            ground = ground_of(page, sign)
+            sides = ringed_sides(page, sign, lambda color: contrast(color, ground) >= 3)
+            if sign in missed:
+                assert len(sides) == 4, f"at {size}, a missed letter has no ring"
+            else:
+                # Its left or right may be a neighbor's ring.
+                assert sides <= {"left", "right"}, f"at {size}, a sign is ringed but not missed"
 
 
 def check_just_unconfirmed_dots_are_hollow():
-    steps = (
-        'paste_in(tab, "Plow, plows"); skim(tab); paste_in(tab, "Hello world"); skim(tab); '
-        'tab.click("Progress")'
-    )
-    picture, [chart], hollow, dots = photograph(
-        (1280, 800), steps, ".trend svg", ".series .hollow", ".series circle"
-    )
-    assert len(hollow) == 2 and len(dots) == 4
-    for dot in dots:
-        x, y, width, height = dot
-        assert max(contrasts(picture, dot, chart)) >= 3, "a dot can't be seen"
-        middle = max(contrasts(picture, (x + width / 2 - 1, y + height / 2 - 1, 2, 2), chart))
-        assert middle < 1.2 if dot in hollow else middle >= 3, "a dot is filled the wrong way"
+    scores = [skimmed((4, 5), 1, wrong_answers=0), skimmed((5, 5), 1, wrong_answers=1)]
+    with open_page((1280, 800), scores) as page:
+        show_progress(page)
+        page.photograph()
+        [chart] = page.boxes(".trend svg")
+        ground = ground_of(page, chart)
+        hollow, dots = page.boxes(".series .hollow"), page.boxes(".series circle")
+        assert len(hollow) == 2 and len(dots) == 4
+        for dot in dots:
+            x, y, width, height = dot
+            assert max(contrasts(page, dot, ground)) >= 3, "a dot can't be seen"
+            middle = max(contrasts(page, (x + width / 2 - 1, y + height / 2 - 1, 2, 2), ground))
+            assert middle < 1.2 if dot in hollow else middle >= 3, "a dot is filled the wrong way"
 
 
 check_just_unconfirmed_dots_are_hollow()
