@@ -122,8 +122,8 @@ def check_any_progress(theme):
         check_the_key(page)
         for bar in page.boxes(".bar rect:not([width='0']), .gauge div:not([style$=' 0%;'])"):
             assert ink(page, *bar), "a bar can't be seen"
-        is_blind = page.each(".letters .stone", "it.classList.contains('blind')")
-        assert [mark == "ring" for mark in marks(page, ".letters .stone")] == is_blind
+        is_named = page.each(".letters .stone", "it.classList.contains('hardly-noticed')")
+        assert [mark == "ring" for mark in marks(page, ".letters .stone")] == is_named
 
 
 def check(theme):

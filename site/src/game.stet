@@ -6,7 +6,7 @@ import ./my_letters
 import ./progress
 import ./rules/accept { to_text }
 import ./rules/history
-import ./rules/practice { Practiced }
+import ./rules/practice { Priorities }
 import ./rules/questions { Place }
 import ./rules/round { Round }
 import ./rules/sentences
@@ -17,7 +17,12 @@ import ./rules/wrap { joined }
 
 const idle_limit = 1m
 
-pub var current = made_up_round(history.next_way(progress.scores), my_letters.practiced, [])
+live priorities = Priorities {
+  practiced: my_letters.practiced,
+  hardly_noticed: progress.hardly_noticed,
+}
+
+pub var current = made_up_round(history.next_way(progress.scores), [])
 pub var is_own_text = false
 pub var uncarved = bookmark.unread.char_list()
 
@@ -63,21 +68,22 @@ fn now() -> Int { Clock.monotonic_micros() / 1000 }
 
 fn fresh_rng() -> random.Rng { random.new(Random.below(1 << 48)) }
 
-fn carve(edit text: List<Char>, stone: Slab, way: ReturnWay, practiced: Practiced) -> Tablet {
+fn carve(edit text: List<Char>, stone: Slab, way: ReturnWay) -> Tablet {
   var rng = fresh_rng()
-  Tablet.carve(edit text, stone, way, progress.hardly_noticed, edit rng, practiced: practiced)
+  Tablet.carve(edit text, stone, way, @priorities, edit rng)
 }
 
-fn made_up_round(way: ReturnWay, practiced: Practiced, last_played: [Char]) -> Round {
+fn made_up_round(way: ReturnWay, last_played: [Char]) -> Round {
   claim result.phase == :ready
-  claim result.tablet.return_way == way and result.tablet.practiced == practiced
-  claim result.tablet.favored == old progress.hardly_noticed
+  claim result.tablet.return_way == way
+  claim result.tablet.priorities.practiced == old my_letters.practiced
+  claim result.tablet.priorities.hardly_noticed == old progress.hardly_noticed
   claim sentences.are_balanced(result.tablet.lines)
 
   stone = slab()
   var rng = fresh_rng()
-  var text = sentences.compose(stone, practiced, edit rng)
-  tablet = carve(edit text, stone, way, practiced)
+  var text = sentences.compose(stone, @priorities.practiced, edit rng)
+  tablet = carve(edit text, stone, way)
   Round(tablet, questions.for_made_up(tablet.lines, last_played, edit rng))
 }
 
@@ -93,8 +99,9 @@ fn set_out(tablet: Tablet, is_mid_word: Bool, take rest: List<Char>) {
 
 // Goes on with the player's own text if there's any left.
 pub fn next_tablet(way: ReturnWay) {
-  claim @current.tablet.return_way == way and @current.tablet.practiced == old my_letters.practiced
-  claim @current.tablet.favored == old progress.hardly_noticed
+  claim @current.tablet.return_way == way
+  claim @current.tablet.priorities.practiced == old my_letters.practiced
+  claim @current.tablet.priorities.hardly_noticed == old progress.hardly_noticed
   claim @is_own_text == not (old @uncarved).is_empty()
   claim if @is_own_text {
     joined(@current.tablet.lines) + @uncarved == old @uncarved
@@ -102,14 +109,13 @@ pub fn next_tablet(way: ReturnWay) {
     @uncarved.is_empty() and sentences.are_balanced(@current.tablet.lines)
   }
 
-  practiced = my_letters.practiced
   has_text = not @uncarved.is_empty()
   if has_text {
     var text = @uncarved
-    tablet = carve(edit text, slab(), way, practiced)
+    tablet = carve(edit text, slab(), way)
     set_out(tablet, @is_uncarved_mid_word, text)
   } else {
-    @current = made_up_round(way, practiced, @last_played)
+    @current = made_up_round(way, @last_played)
   }
 
   @is_own_text = has_text
@@ -125,8 +131,13 @@ pub fn use_own_text(take text: List<Char>) -> Bool {
   }
 
   claim @is_own_text == (result or old @is_own_text)
-  claim if result { @current.tablet.practiced == old my_letters.practiced }
-  claim if result { @current.tablet.favored == old progress.hardly_noticed }
+  claim if result {
+    @current.tablet.priorities.practiced == old my_letters.practiced
+  }
+
+  claim if result {
+    @current.tablet.priorities.hardly_noticed == old progress.hardly_noticed
+  }
 
   way = if @current.phase == :finished {
     history.next_way(progress.scores)
@@ -134,7 +145,7 @@ pub fn use_own_text(take text: List<Char>) -> Bool {
     @current.tablet.return_way
   }
 
-  first = carve(edit text, slab(), way, my_letters.practiced)
+  first = carve(edit text, slab(), way)
   if first.pairs.is_empty() { return false }
   set_out(first, false, text)
   @is_own_text = true
@@ -146,8 +157,8 @@ pub fn use_own_text(take text: List<Char>) -> Bool {
 fn follow_letters() {
   claim if old @current.phase == :ready {
     @current.phase == :ready
-      and @current.tablet.practiced == old my_letters.practiced
-      and @current.tablet.favored == old progress.hardly_noticed
+      and @current.tablet.priorities.practiced == old my_letters.practiced
+      and @current.tablet.priorities.hardly_noticed == old progress.hardly_noticed
   } else {
     identical(@current, old @current)
   }
@@ -158,15 +169,13 @@ fn follow_letters() {
   claim @uncarved == old @uncarved and @is_own_text == old @is_own_text
   claim if @is_own_text { @current.tablet.lines == old @current.tablet.lines }
 
-  (practiced, favored) = (my_letters.practiced, progress.hardly_noticed)
-  is_up_to_date = @current.tablet.practiced == practiced and @current.tablet.favored == favored
-  if @current.phase != :ready or is_up_to_date { return }
+  if @current.phase != :ready or @current.tablet.priorities == @priorities { return }
   if @is_own_text {
     var rng = fresh_rng()
-    tablet = @current.tablet.retargeted(practiced, favored, edit rng)
+    tablet = @current.tablet.retargeted(@priorities, edit rng)
     @current = Round(tablet, @current.questions)
   } else {
-    @current = made_up_round(@current.tablet.return_way, practiced, @last_played)
+    @current = made_up_round(@current.tablet.return_way, @last_played)
   }
 }
 
@@ -228,9 +237,9 @@ task go_on_from_bookmark {
   if not @uncarved.is_empty() { next_tablet(@current.tablet.return_way) }
 }
 
-// Another tab may change either of these.
+// Another tab may change these.
 task watch_letters {
-  restart on my_letters.practiced, progress.hardly_noticed
+  restart on @priorities
 
   follow_letters()
 }

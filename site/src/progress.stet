@@ -1,7 +1,7 @@
 // The player's finished tablets, which the browser keeps.
 import json { Json }
 import storage
-import ./rules/history { Score, blind_spots, charted_tablets }
+import ./rules/history { Score, charted_tablets }
 
 data Saved { scores: List<Score> = [] }
 
@@ -11,7 +11,7 @@ live saved = storage.slot("ox-plows.scores", Saved {})
 
 pub live scores = @saved.value.scores
 pub live recent = @scores.last_items(charted_tablets).list()
-pub live hardly_noticed = blind_spots(@recent)
+pub live hardly_noticed = history.hardly_noticed(@recent)
 
 // This lasts until the next save, even one that fails, since that has a notice of its own.
 pub live is_starting_afresh = @saved.is_unreadable and not @saved.has_failed

@@ -150,7 +150,7 @@ test "the letters that slip past are named, worst first" {
   expect tab.texts(css(".letters small"))[..5]
     == ["missed 3 of 4", "missed 2 of 4", "missed 1 of 4", "missed 0 of 2", "not met"]
   expect tab.attribute(css(".letters li:nth-child(3) .stone"), "aria-label") == "E"
-  expect tab.count(css(".letters .blind")) == 2
+  expect tab.count(css(".letters .hardly-noticed")) == 2
 
   worst = ".letters li:first-child"
   drawn = [1, 2].filter_map(n => tab.attribute(css("{worst} span:nth-child({n}) path"), "d"))

@@ -152,7 +152,7 @@ pub fn other_way(way: ReturnWay) -> ReturnWay {
 pub data LetterScore { key letter: Char, targets: Size, missed: Size }
 
 // One miss could be chance.
-pub fn LetterScore.is_blind_spot(self) -> Bool { @missed >= 2 and @missed * 2 >= @targets }
+pub fn LetterScore.is_hardly_noticed(self) -> Bool { @missed >= 2 and @missed * 2 >= @targets }
 
 pub spec fn times_found(scores: [Score], letter: Char) -> Int {
   scores.sum(
@@ -198,7 +198,8 @@ fn all_lines(scores: [Score]) -> Tally {
   total(scores.flat_map(score => [score.forward, score.back]))
 }
 
-pub fn blind_spots(scores: [Score]) -> List<Char> {
+// The most often missed come first.
+pub fn hardly_noticed(scores: [Score]) -> List<Char> {
   // A letter is named just if it's been missed twice or more, and no less often than it's been
   // found.
   claim every letter: Char {
@@ -209,5 +210,5 @@ pub fn blind_spots(scores: [Score]) -> List<Char> {
     is_named(scores, letter_scores(scores), lopsided_letters, letter)
   }
 
-  letter_scores(scores).filter(score => score.is_blind_spot()).map(score => score.letter)
+  letter_scores(scores).filter(score => score.is_hardly_noticed()).map(score => score.letter)
 }

@@ -14,17 +14,17 @@ test "the fourth tablet is the first that's upside down, and then they alternate
     == [:mirrored, :mirrored, :mirrored, :inverted, :mirrored, :inverted]
 }
 
-test "a blind spot has been missed twice or more, and at least half the time" {
+test "a hardly noticed letter has been missed twice or more, and at least half the time" {
   scores = [
     Score { return_way: :mirrored, forward: hunt("NEE", "ZQ"), back: hunt("B", "NE") },
     Score { return_way: :inverted, forward: hunt("E", "N"), back: hunt("N", "ZE") },
   ]
-  expect blind_spots(scores) == ['Z', 'N']
+  expect hardly_noticed(scores) == ['Z', 'N']
   expect letter_scores(scores)[..6].map(score => "{score.letter} {score.missed}/{score.targets}")
     == ["Z 2/2", "Q 1/1", "N 2/4", "E 2/5", "B 0/1", "C 0/0"]
 }
 
-expect blind_spots([]).is_empty()
+expect hardly_noticed([]).is_empty()
 
 fn back_in(seconds: Size, wrong_answers: Size = 0, way: ReturnWay = :mirrored) -> Score {
   back = Tally { letters: 5, ms: seconds * 1000, wrong_answers }

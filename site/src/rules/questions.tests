@@ -1,4 +1,5 @@
 import ./accept { to_text }
+import ./practice { Priorities }
 import ./tablet { Slab, Tablet }
 
 const wide = Slab { columns: 24, rows: 6 }
@@ -12,7 +13,7 @@ fn ask(
   starts_mid_word: Bool = false,
 ) -> List<Question> {
   var rest = text.char_list(), rng = random.new(seed)
-  tablet = Tablet.carve(edit rest, wide, :mirrored, [], edit rng)
+  tablet = Tablet.carve(edit rest, wide, :mirrored, Priorities {}, edit rng)
   for_own_text(tablet.lines, starts_mid_word, rest, last_played.char_list(), edit rng)
 }
 
@@ -67,7 +68,7 @@ test "a direction offers as few of the last tablet's words as it can, and asks a
   text = rng.sample(stock, 3 + rng.below(8)).join(" ")
   last = rng.sample(stock, rng.below(11)).join(" ")
   var signs = text.char_list()
-  lines = Tablet.carve(edit signs, wide, :mirrored, [], edit rng).lines
+  lines = Tablet.carve(edit signs, wide, :mirrored, Priorities {}, edit rng).lines
   questions = ask(text, seed, last_played: last)
   expect questions.size == ask(text, seed).size
   for is_forward in [true, false] {
@@ -95,7 +96,7 @@ test "made-up tablets get four questions from their own vocabulary, with none fr
   for _ in 0..20 {
     var signs = sentences.compose(slab, [], edit rng)
     text = to_text(signs)
-    lines = Tablet.carve(edit signs, slab, :mirrored, [], edit rng).lines
+    lines = Tablet.carve(edit signs, slab, :mirrored, Priorities {}, edit rng).lines
     questions = for_made_up(lines, last.char_list(), edit rng)
     offered = right(questions) + wrong(questions)
     expect Set.of(offered).size == 16

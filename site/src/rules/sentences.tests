@@ -1,4 +1,5 @@
 import ./accept { accept, to_text }
+import ./practice { Priorities }
 import ./tablet { Tablet }
 
 test "made-up sentences fill one tablet, and have several matched pairs of targets" {
@@ -8,7 +9,7 @@ test "made-up sentences fill one tablet, and have several matched pairs of targe
   expect accept(to_text(text)).signs == text
   expect text.last() is some('.' | '?' | '!')
 
-  tablet = Tablet.carve(edit text, slab, :mirrored, [], edit rng)
+  tablet = Tablet.carve(edit text, slab, :mirrored, Priorities {}, edit rng)
   expect text.is_empty() and tablet.lines.size == slab.rows
   expect 3 <= tablet.pairs.size <= 4 and tablet.pairs.all(pair => pair.is_matched())
 }
@@ -18,7 +19,7 @@ test "a made-up tablet's directions have the same number of letters, to within t
   var rng = random.new(seed)
   practiced = rng.sample("ABCDEFGHIJKLMNOPQRSTUVWXYZ".char_list(), rng.below(4))
   var text = compose(slab, practiced, edit rng), letters = [0, 0]
-  tablet = Tablet.carve(edit text, slab, :mirrored, [], edit rng, practiced: practiced)
+  tablet = Tablet.carve(edit text, slab, :mirrored, Priorities { practiced }, edit rng)
   for line in 0..tablet.lines.size {
     letters[line % 2] += tablet.row(line).count(spot => spot.sign is 'A'..='Z')
   }
@@ -51,7 +52,8 @@ test "any three letters are all on a made-up tablet, and flipped both ways if th
     for third in second + 1..26 {
       practiced: List<Char> = [letters[first], letters[second], letters[third]]
       var text = compose(slab, practiced, edit rng)
-      tablet = Tablet.carve(edit text, slab, :mirrored, ['E', 'R'], edit rng, practiced: practiced)
+      priorities = Priorities { practiced, hardly_noticed: ['E', 'R'] }
+      tablet = Tablet.carve(edit text, slab, :mirrored, priorities, edit rng)
       expect text.is_empty() and tablet.lines.size == slab.rows
       for letter in practiced {
         expect tablet.lines.flatten().has(letter)

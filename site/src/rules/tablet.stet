@@ -1,5 +1,6 @@
 // A text that has been laid out in lines, with its targets chosen.
 import random { Rng }
+import ./practice { Priorities }
 import ./shapes { Direction, lopsided_letters }
 import ./targets {
   Line, Pair, Spot, are_apart, leave_no_room, match_where_possible, put_first, runs_forward,
@@ -22,32 +23,29 @@ pub type Tablet {
   pub readonly lines: List<Line>,
   pub readonly pairs: List<Pair>,
   pub readonly return_way: ReturnWay,
-  // The player's letters and those that they hardly notice, as they were when the targets were
-  // chosen.
-  pub readonly practiced: List<Char>,
-  pub readonly favored: List<Char>,
+  // These are as they were when the targets were chosen.
+  pub readonly priorities: Priorities,
 }
   // Each pair is one target in each direction, and no two share one, so the numbers are equal.
   claim every pair in @pairs { pair.fits(@lines) }
   claim every pair in @pairs { pair.forward.line % 2 == 0 and pair.back.line % 2 == 1 }
   claim are_apart(@pairs)
   claim match_where_possible(@pairs, @lines)
-  claim put_first(@pairs, @practiced + @favored, @lines)
+  claim put_first(@pairs, @priorities.practiced + @priorities.hardly_noticed, @lines)
 
 // Carves the start of `text`, and leaves in it what's left for the next tablet.
 pub fn Tablet.carve(
   edit text: List<Char>,
   slab: Slab,
   return_way: ReturnWay,
-  favored: [Char],
+  priorities: Priorities,
   edit rng: Rng,
-  practiced: [Char] = [],
 ) -> Tablet {
   claim joined(result.lines) + text == old text
   claim (old text).is_empty() or text.size < (old text).size
   claim result.pairs.size > 0 or leave_no_room([], result.lines)
   claim result.return_way == return_way
-  claim result.practiced == practiced and result.favored == favored
+  claim result.priorities == priorities
   claim result.lines.size <= slab.rows + 1
   claim every line in result.lines { 1 <= line.size <= slab.columns }
   claim if lay_out(old text, slab).size <= slab.rows { result.lines == lay_out(old text, slab) }
@@ -66,23 +64,23 @@ pub fn Tablet.carve(
   }
 
   lines = take_lines(edit text, slab)
-  pairs = targets.choose(lines, pairs_wanted(lines), practiced, favored, edit rng)
-  tablet = Tablet { lines, pairs, return_way, practiced, favored }
+  pairs = targets.choose(lines, pairs_wanted(lines), priorities, edit rng)
+  tablet = Tablet { lines, pairs, return_way, priorities }
   proof flippable_letters_make_room(tablet)
   tablet
 }
 
 // The same lines, with their targets chosen afresh.
-pub fn Tablet.retargeted(self, practiced: [Char], favored: [Char], edit rng: Rng) -> Tablet {
+pub fn Tablet.retargeted(self, priorities: Priorities, edit rng: Rng) -> Tablet {
   claim result.lines == @lines and result.return_way == @return_way
-  claim result.practiced == practiced and result.favored == favored
+  claim result.priorities == priorities
 
   spec few = max(1, @lines.sum(line => line.size) / 30)
   claim result.pairs.size == few
     or (result.pairs.size < few and leave_no_room(result.pairs, result.lines))
 
-  pairs = targets.choose(@lines, pairs_wanted(@lines), practiced, favored, edit rng)
-  Tablet { ..self, pairs, practiced, favored }
+  pairs = targets.choose(@lines, pairs_wanted(@lines), priorities, edit rng)
+  Tablet { ..self, pairs, priorities }
 }
 
 pub fn Tablet.mirrored(self) -> Tablet { Tablet { ..self, return_way: :mirrored } }
@@ -203,10 +201,11 @@ pub proof fn letters_match_where_the_text_allows(tablet: Tablet) {
 // A hardly noticed letter that could be matched is never passed over for a letter that's neither
 // typed nor hardly noticed.
 pub proof fn no_hardly_noticed_letter_is_passed_over(tablet: Tablet, letter: Char, possible: Pair) {
-  require tablet.favored.has(letter), possible.fits(tablet.lines), possible.is_of(letter)
+  require tablet.priorities.hardly_noticed.has(letter)
+  require possible.fits(tablet.lines), possible.is_of(letter)
   claim (any pair in tablet.pairs { pair.is_of(letter) }) or every pair in tablet.pairs {
     every sign in [pair.forward.sign, pair.back.sign] {
-      tablet.practiced.has(sign) or tablet.favored.has(sign)
+      tablet.priorities.practiced.has(sign) or tablet.priorities.hardly_noticed.has(sign)
     }
   }
 }

@@ -1,6 +1,7 @@
 import ./accept { to_text }
 import ./helpers { carved }
 
+const wide = Slab { columns: 24, rows: 6 }
 const flippable = "BCDEFGJKLNPQRSZ".char_list()
 
 fn rows(tablet: Tablet) -> List<Text> {
@@ -19,7 +20,7 @@ test "every other line runs the tablet's return way" {
 
 test "a text that would fit on one line still gets a return line" {
   var text = "HELLO OLD FRIEND".char_list(), rng = random.new(1)
-  tablet = Tablet.carve(edit text, Slab { columns: 24, rows: 6 }, :mirrored, [], edit rng)
+  tablet = Tablet.carve(edit text, wide, :mirrored, Priorities {}, edit rng)
   expect rows(tablet) == ["HELLO OLD ", "DNEIRF"]
   expect tablet.pairs.size == 1
 }
@@ -59,7 +60,8 @@ test "any text is carved whole, on tablets that treat both directions alike" (
   whole = List.filled_by(rng.below(300), _ => choices[rng.below(choices.size)])
   var text = copy whole, read_back = ""
   while not text.is_empty() {
-    tablet = Tablet.carve(edit text, Slab { columns: 24, rows: 6 }, :inverted, ['Q'], edit rng)
+    tablet =
+      Tablet.carve(edit text, wide, :inverted, Priorities { hardly_noticed: ['Q'] }, edit rng)
     check_targets(tablet)
     for line, row in rows(tablet) {
       read_back += if line % 2 == 0 { row } else { to_text(row.char_list().reversed()) }
@@ -76,14 +78,6 @@ test "whatever is practiced, a tablet has as many targets, and treats both direc
   signs = rng.sample("  AOT7.BEEJLNQRSZ".char_list(), 1 + rng.below(17))
   var text = List.filled_by(1 + rng.below(150), _ => signs[rng.below(signs.size)])
   practiced = rng.sample("ABEJQZ".char_list(), 1 + rng.below(3))
-  check_targets(
-    Tablet.carve(
-      edit text,
-      Slab { columns: 24, rows: 6 },
-      :mirrored,
-      ['Q'],
-      edit rng,
-      practiced: practiced,
-    )
-  )
+  priorities = Priorities { practiced, hardly_noticed: ['Q'] }
+  check_targets(Tablet.carve(edit text, wide, :mirrored, priorities, edit rng))
 }

@@ -2,6 +2,7 @@
 // forward line and one from a return line, so that the two directions can be compared fairly.
 import random { Rng }
 import ./alphabet { is_flippable }
+import ./practice { Priorities }
 import ./shapes { lopsided_letters }
 
 // A line's signs, in the order that they're read.
@@ -81,35 +82,36 @@ pub spec fn put_first(pairs: [Pair], letters: [Char], lines: [Line]) -> Bool {
   }
 }
 
-// The `practiced` letters get a pair each, and then the `favored` ones do. Neither is ever chosen
-// at the cost of a match.
-pub fn choose(
-  lines: [Line],
-  wanted: Size,
-  practiced: [Char],
-  favored: [Char],
-  edit rng: Rng,
-) -> List<Pair> {
+// The practiced letters get a pair each, and then the hardly noticed ones do. Neither is ever
+// chosen at the cost of a match.
+pub fn choose(lines: [Line], wanted: Size, priorities: Priorities, edit rng: Rng) -> List<Pair> {
   claim every pair in result { pair.fits(lines) }
   claim are_apart(result)
   claim match_where_possible(result, lines)
-  claim put_first(result, practiced + favored, lines)
+  claim put_first(result, priorities.practiced + priorities.hardly_noticed, lines)
   claim result.size == wanted or (result.size < wanted and leave_no_room(result, lines))
 
-  // Ranking the letters at random gives a Q as good a chance as an E.
-  ranking = favored.list() + rng.sample(lopsided_letters, lopsided_letters.size)
+  tie_order = order_for_ties(priorities, edit rng)
   var open = possible_pairs(lines), chosen = List<Pair>()
   while chosen.size < wanted {
     invariant every other: Pair {
       open.has(other) == (other.fits(lines) and every pair in chosen { not pair.overlaps(other) })
     }
 
-    pair = best_of(open, chosen, practiced, favored, ranking, edit rng) else break
+    pair = best_of(open, chosen, priorities, tie_order, edit rng) else break
     open = open.filter(other => not pair.overlaps(other))
     chosen.push(pair)
   }
 
   chosen
+}
+
+// Which forward letter wins when pairs are otherwise as good. `most_wanted` gives a hardly noticed
+// letter only its first matched pair. Coming first here also makes it the first to be a target
+// again, and the first to be the forward target of an unmatched pair. The other letters follow at
+// random, which gives a Q as good a chance as an E.
+fn order_for_ties(priorities: Priorities, edit rng: Rng) -> List<Char> {
+  priorities.hardly_noticed + rng.sample(lopsided_letters, lopsided_letters.size)
 }
 
 fn flippable_spots(lines: [Line]) -> List<Spot> {
@@ -151,9 +153,8 @@ fn possible_pairs(lines: [Line]) -> List<Pair> {
 fn best_of(
   open: [Pair],
   chosen: [Pair],
-  practiced: [Char],
-  favored: [Char],
-  ranking: [Char],
+  priorities: Priorities,
+  tie_order: [Char],
   edit rng: Rng,
 ) -> Pair? {
   claim (result is none) == open.is_empty()
@@ -161,24 +162,25 @@ fn best_of(
     open.has(best) and (best.is_matched() or every pair in open { not pair.is_matched() })
   }
 
-  claim every at, letter in practiced + favored {
+  spec letters = priorities.practiced + priorities.hardly_noticed
+  claim every at, letter in letters {
     if result is some(best)
         and (any pair in open { pair.is_of(letter) })
         and every pair in chosen { not pair.has(letter) } {
-      (practiced + favored)[..at + 1].has(best.forward.sign)
+      letters[..at + 1].has(best.forward.sign)
         and every pair in chosen { not pair.has(best.forward.sign) }
     }
   }
 
   matched = open.filter(pair => pair.is_matched())
   var pool = if matched.is_empty() {
-    most_wanted(open, chosen, practiced)
+    most_wanted(open, chosen, priorities.practiced)
   } else {
-    most_wanted(matched, chosen, practiced + favored)
+    most_wanted(matched, chosen, priorities.practiced + priorities.hardly_noticed)
   }
 
   rng.shuffle(edit pool)
-  pool.min_by(pair => dullness(pair, chosen, ranking))
+  pool.min_by(pair => dullness(pair, chosen, tie_order))
 }
 
 // The pairs that have the first of these letters that isn't yet a target, or all of them if none
@@ -210,11 +212,11 @@ fn most_wanted(pairs: [Pair], chosen: [Pair], letters: [Char]) -> List<Pair> {
 fn has_letter(pairs: [Pair], letter: Char) -> Bool { pairs.any(pair => pair.has(letter)) }
 
 // A good pair is clear of the other targets, and tries a letter that they haven't.
-fn dullness(pair: Pair, chosen: [Pair], ranking: [Char]) -> (Bool, Int, Int) {
+fn dullness(pair: Pair, chosen: [Pair], tie_order: [Char]) -> (Bool, Int, Int) {
   is_crowded = crowds(pair.forward, chosen.map(other => other.forward))
     or crowds(pair.back, chosen.map(other => other.back))
   repeats = chosen.count(other => other.forward.sign == pair.forward.sign)
-  (is_crowded, repeats, ranking.find(pair.forward.sign) else ranking.size)
+  (is_crowded, repeats, tie_order.find(pair.forward.sign) else tie_order.size)
 }
 
 // A line may have two targets while another has none. If they were spread evenly, a player could

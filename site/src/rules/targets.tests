@@ -2,12 +2,17 @@ fn chosen_in(
   text: Str,
   wanted: Size,
   seed: Int,
-  favored: Str = "",
+  hardly_noticed: Str = "",
   practiced: Str = "",
 ) -> List<Pair> {
   var rng = random.new(seed)
   lines = text.lines().map(line => line.char_list())
-  choose(lines, wanted, practiced.char_list(), favored.char_list(), edit rng)
+  priorities = Priorities {
+    practiced: practiced.char_list(),
+    hardly_noticed: hardly_noticed.char_list(),
+  }
+
+  choose(lines, wanted, priorities, edit rng)
 }
 
 fn letters(pairs: [Pair]) -> List<Text> {
@@ -26,10 +31,20 @@ test "nothing is chosen unless both directions have a flippable letter" {
   expect chosen_in(text, 4, 1).is_empty()
 }
 
-test "a favored letter comes first, but not at the cost of a match" {
+test "a hardly noticed letter comes first, but not at the cost of a match" {
   seed = each(0..20)
-  expect letters(chosen_in("BRED\nDREB", 1, seed, favored: "R")) == ["RR"]
-  expect letters(chosen_in("RED\nDOG", 1, seed, favored: "R")) == ["DD"]
+  expect letters(chosen_in("BRED\nDREB", 1, seed, hardly_noticed: "R")) == ["RR"]
+  expect letters(chosen_in("RED\nDOG", 1, seed, hardly_noticed: "R")) == ["DD"]
+}
+
+test "a hardly noticed letter is the first to be a target again" {
+  text = "L..E\nL..E\nL..E\nL..E"
+  expect letters(chosen_in(text, 3, each(0..20), hardly_noticed: "L")) == ["EE", "LL", "LL"]
+}
+
+test "with no match, a hardly noticed letter wins on a forward line, and not on a return line" {
+  pairs = List.filled_by(20, seed => chosen_in("LZ\nFG", 1, seed, hardly_noticed: "LG")[0])
+  expect Set.of(letters(pairs)).keys() == ["LF", "LG"]
 }
 
 test "a common letter doesn't crowd out a rare one" {
@@ -47,13 +62,13 @@ test "any letter and any place can be chosen" {
 
 test "practiced letters come first, in their order, even side by side" {
   seed = each(0..20)
-  expect letters(chosen_in("PL..G..R\nPL..G..R", 2, seed, favored: "R", practiced: "PLG"))
+  expect letters(chosen_in("PL..G..R\nPL..G..R", 2, seed, hardly_noticed: "R", practiced: "PLG"))
     == ["LL", "PP"]
 }
 
-test "a practiced letter gets one pair, and the favored letters get the room that's left" {
+test "a practiced letter gets one pair, and hardly noticed letters get the room that's left" {
   seed = each(0..20)
-  expect letters(chosen_in("E..E..R..D\nE..E..R..D", 2, seed, favored: "R", practiced: "E"))
+  expect letters(chosen_in("E..E..R..D\nE..E..R..D", 2, seed, hardly_noticed: "R", practiced: "E"))
     == ["EE", "RR"]
 }
 
@@ -64,7 +79,8 @@ test "a practiced letter that's symmetric, absent or in one direction leaves its
 
 test "once the matches run out, practiced letters come first on both sides" {
   seed = each(0..20)
-  expect letters(chosen_in("BEDQ\nRENZ", 2, seed, favored: "B", practiced: "ZNQ")) == ["EE", "QZ"]
+  expect letters(chosen_in("BEDQ\nRENZ", 2, seed, hardly_noticed: "B", practiced: "ZNQ"))
+    == ["EE", "QZ"]
 }
 
 // Every way to pick `count` of these signs.
@@ -95,21 +111,21 @@ test "no fair choice of targets does better by the practiced letters" (seed: Int
     }
   }
 
-  chosen = choose(lines, wanted, practiced, ['E'], edit rng)
+  chosen = choose(lines, wanted, Priorities { practiced, hardly_noticed: ['E'] }, edit rng)
   flipped = chosen.flat_map(pair => [pair.forward.sign, pair.back.sign])
   expect chosen.size == count and outcomes.max() == practiced.map(letter => flipped.has(letter))
 }
 
-test "the first pairs go to the practiced letters, and then to the favored ones" (seed: Int) {
+test "the first pairs go to the practiced letters, and then to hardly noticed ones" (seed: Int) {
   var rng = random.new(seed)
   signs = "ABEJQZLP".char_list()
   lines = List.filled_by(4, _ => List.filled_by(rng.below(8), _ => signs[rng.below(signs.size)]))
-  (practiced, favored) = (rng.sample(signs, rng.below(4)), rng.sample(signs, rng.below(6)))
+  (practiced, hardly_noticed) = (rng.sample(signs, rng.below(4)), rng.sample(signs, rng.below(6)))
   (wanted, forward, back) = (1 + rng.below(5), lines[0] + lines[2], lines[1] + lines[3])
-  due = Set.of(practiced + favored)
+  due = Set.of(practiced + hardly_noticed)
     .keys()
     .filter(letter => letter != 'A' and forward.has(letter) and back.has(letter))
 
-  chosen = letters(choose(lines, wanted, practiced, favored, edit rng))
+  chosen = letters(choose(lines, wanted, Priorities { practiced, hardly_noticed }, edit rng))
   expect due.first_items(wanted).all(letter => chosen.has("{letter}{letter}"))
 }

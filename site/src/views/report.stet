@@ -31,7 +31,7 @@ pub view Report(on.play) {
     </hgroup>
     <div class="panel beside"><Trend scores={progress.recent} first_number={@older + 1}/></div>
     <div class="panel beside"><Comparison scores={progress.recent}/></div>
-    <section class="panel"><Letters scores={progress.recent}/></section>
+    <section class="panel"><Letters/></section>
     <section class="panel"><Ledger/></section>
   </div>
 }

@@ -14,7 +14,7 @@ proof fn is_named(scores: [Score], letters: [LetterScore], listed: [Char], lette
   require is_permutation(letters.map(score => score.letter), listed)
   require every score in letters { score.is_true_of(scores) }
 
-  spec named = letters.filter(score => score.is_blind_spot()).map(score => score.letter)
+  spec named = letters.filter(score => score.is_hardly_noticed()).map(score => score.letter)
   claim named.has(letter)
     == (listed.has(letter) and times_missed(scores, letter) >= max(2, times_found(scores, letter)))
 
