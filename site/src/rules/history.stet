@@ -3,7 +3,7 @@ import json { Json }
 import ./shapes { Direction, lopsided_letters }
 import ./tablet { ReturnWay }
 import ./tally { Tally, is_speed_of, is_total, percent, total }
-import ./targets { runs_forward }
+import ./targets { Side, runs_forward }
 
 part proofs/history
 
@@ -20,21 +20,21 @@ pub data Score { return_way: ReturnWay, forward: Tally, back: Tally }
 pub Score is Json
 
 // The first, third and so on of these lines, or else the rest.
-pub spec fn every_other(lines: [Tally], is_forward: Bool) -> [Tally] {
+pub spec fn every_other(lines: [Tally], side: Side) -> [Tally] {
   last = lines.last() else return []
-  earlier = every_other(lines[..lines.size - 1], is_forward)
-  if (lines.size % 2 == 1) == is_forward { earlier + [last] } else { earlier }
+  earlier = every_other(lines[..lines.size - 1], side)
+  if side.has_line(lines.size - 1) { earlier + [last] } else { earlier }
 }
 
 pub fn Score.from_lines(lines: [Tally], return_way: ReturnWay) -> Score {
   claim result.return_way == return_way
-  claim is_total(result.forward, every_other(lines, true))
-  claim is_total(result.back, every_other(lines, false))
+  claim is_total(result.forward, every_other(lines, :forward))
+  claim is_total(result.back, every_other(lines, :back))
 
   var forward = List<Tally>(), back = List<Tally>()
   for number, line in lines {
-    invariant forward == every_other(lines[..number], true)
-    invariant back == every_other(lines[..number], false)
+    invariant forward == every_other(lines[..number], :forward)
+    invariant back == every_other(lines[..number], :back)
 
     if runs_forward(number) { forward.push(line) } else { back.push(line) }
   }

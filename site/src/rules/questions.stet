@@ -2,7 +2,7 @@
 import random { Rng }
 import ./everyday { everyday_words }
 import ./sentences
-import ./targets { Line }
+import ./targets { Line, Side }
 import ./words {
   Cuts, Word, a_lines_word_is_on_the_tablet, appears_going, appears_in, askable, can_be_offered,
   carries_on_word, ends_mid_word, is_in, whole_words,
@@ -15,22 +15,24 @@ const choices_offered = 4
 // Which of a question's choices, counting from 0.
 pub type Place = Int where 0 <= it < choices_offered
 
-// The right choice is `word`, which is on a forward line or else on a return line.
-pub data Question { word: Word, is_forward: Bool, choices: List<Word> }
+// A word to ask about, and the side whose lines have it.
+pub data RightWord { word: Word, side: Side }
+
+pub data Question { right: RightWord, choices: List<Word> }
 
 pub spec fn Question.is_fair(self, lines: [Line]) -> Bool {
   @choices.size == 4
     and @choices.all_distinct(choice => choice)
-    and @choices.has(@word)
+    and @choices.has(@right.word)
     and (every choice in @choices {
-      can_be_offered(choice) and is_in(choice, joined(lines)) == (choice == @word)
+      can_be_offered(choice) and is_in(choice, joined(lines)) == (choice == @right.word)
     })
-    and appears_going(@word, lines, @is_forward)
-    and not appears_going(@word, lines, not @is_forward)
+    and appears_going(@right.word, lines, @right.side)
+    and not appears_going(@right.word, lines, @right.side.other())
 }
 
-pub spec fn asked_going(questions: [Question], is_forward: Bool) -> Int {
-  questions.count(question => question.is_forward == is_forward)
+pub spec fn asked_going(questions: [Question], side: Side) -> Int {
+  questions.count(question => question.right.side == side)
 }
 
 spec fn share_no_word(questions: [Question]) -> Bool {
@@ -43,7 +45,7 @@ spec fn share_no_word(questions: [Question]) -> Bool {
 
 pub spec fn are_fair(questions: [Question], lines: [Line]) -> Bool {
   (every question in questions { question.is_fair(lines) })
-    and asked_going(questions, true) == asked_going(questions, false)
+    and asked_going(questions, :forward) == asked_going(questions, :back)
     and share_no_word(questions)
 }
 
@@ -77,19 +79,21 @@ fn draw(
   edit rng: Rng,
 ) -> List<Question> {
   claim are_fair(result, lines)
-  claim asked_going(result, true)
-    == min(2, min(askable(lines, cuts, true).size, askable(lines, cuts, false).size))
+  claim asked_going(result, :forward)
+    == min(2, min(askable(lines, cuts, :forward).size, askable(lines, cuts, :back).size))
 
   // A word that's remembered from the last tablet can't mislead.
   claim every question in result {
-    every choice in question.choices { choice == question.word or not is_in(choice, last_played) }
+    every choice in question.choices {
+      choice == question.right.word or not is_in(choice, last_played)
+    }
   }
 
   // Nor can it give the answer away, unless its direction had no other word left to ask.
   claim every question in result {
-    if is_in(question.word, last_played) {
-      every word in askable(lines, cuts, question.is_forward) {
-        is_in(word, last_played) or any other in result { other.word == word }
+    if is_in(question.right.word, last_played) {
+      every word in askable(lines, cuts, question.right.side) {
+        is_in(word, last_played) or any other in result { other.right.word == word }
       }
     }
   }
@@ -99,71 +103,68 @@ fn draw(
   everyday = unseen(everyday_words, carved, last_played, edit rng)
   asked = right_words(lines, cuts, last_played, edit rng)
   var questions = List<Question>(), offered = List<Word>()
-  for at, (word, is_forward) in asked {
-    invariant questions.map(question => (question.word, question.is_forward)) == asked[..at]
+  for at, right in asked {
+    invariant questions.map(question => question.right) == asked[..at]
     invariant every question in questions { question.is_fair(lines) }
 
     // A wrong choice is in `offered`, and a right one is on the tablet, so neither comes again.
     invariant share_no_word(questions)
-    invariant asked_going(questions, true) == asked[..at].count(it => it.1)
+    invariant asked_going(questions, :forward) == asked[..at].count(it => it.side == :forward)
     invariant every question in questions {
       every choice in question.choices {
-        choice == question.word or (offered.has(choice) and not is_in(choice, last_played))
+        choice == question.right.word or (offered.has(choice) and not is_in(choice, last_played))
       }
     }
 
-    proof a_lines_word_is_on_the_tablet(word, lines, is_forward)
-    choices = choices_for(word, own, everyday, edit offered, edit rng)
-    prove every question in questions { question.word != word }
+    proof a_lines_word_is_on_the_tablet(right.word, lines, right.side)
+    choices = choices_for(right.word, own, everyday, edit offered, edit rng)
+    prove every question in questions { question.right.word != right.word }
     prove every question in questions {
       every choice in question.choices { not choices.has(choice) }
     }
 
-    questions.push(Question { word, is_forward, choices })
+    questions.push(Question { right, choices })
   }
 
-  prove every question in questions { asked.has((question.word, question.is_forward)) }
+  prove every question in questions { asked.has(question.right) }
   prove every it in asked {
-    any question in questions { question.word == it.0 }
+    any question in questions { question.right.word == it.word }
   }
 
   questions
 }
 
-// The words to ask about, in a random order, and whether each is on a forward line.
-fn right_words(
-  lines: [Line],
-  cuts: Cuts,
-  last_played: [Char],
-  edit rng: Rng,
-) -> List<(Word, Bool)> {
-  spec each_way = min(2, min(askable(lines, cuts, true).size, askable(lines, cuts, false).size))
-  claim result.count(it => it.1) == each_way and result.count(it => not it.1) == each_way
-  claim result.all_distinct(it => it.0)
+// The words to ask about, in a random order.
+fn right_words(lines: [Line], cuts: Cuts, last_played: [Char], edit rng: Rng) -> List<RightWord> {
+  spec each_way = min(2, min(askable(lines, cuts, :forward).size, askable(lines, cuts, :back).size))
+  claim result.count(it => it.side == :forward) == each_way
+  claim result.count(it => it.side == :back) == each_way
+  claim result.all_distinct(it => it.word)
   claim every it in result {
-    can_be_offered(it.0)
-      and appears_going(it.0, lines, it.1)
-      and not appears_going(it.0, lines, not it.1)
+    can_be_offered(it.word)
+      and appears_going(it.word, lines, it.side)
+      and not appears_going(it.word, lines, it.side.other())
   }
 
   claim every it in result {
-    if is_in(it.0, last_played) {
-      every word in askable(lines, cuts, it.1) {
-        is_in(word, last_played) or result.has((word, it.1))
+    if is_in(it.word, last_played) {
+      every word in askable(lines, cuts, it.side) {
+        is_in(word, last_played) or result.has(RightWord { word, side: it.side })
       }
     }
   }
 
-  (forward, back) = (askable(lines, cuts, true), askable(lines, cuts, false))
-  count = min(most_each_way, min(forward.size, back.size))
-  first = some_of(forward, count, last_played, edit rng)
-  second = some_of(back, count, last_played, edit rng)
-  var words = first.map(word => (word, true)) + second.map(word => (word, false))
-  prove every word in first { not second.has(word) }
-  prove words.all_distinct(it => it.0)
+  (askable_forward, askable_back) = (askable(lines, cuts, :forward), askable(lines, cuts, :back))
+  count = min(most_each_way, min(askable_forward.size, askable_back.size))
+  forward = some_of(askable_forward, count, last_played, edit rng)
+  back = some_of(askable_back, count, last_played, edit rng)
+  var words = forward.map(word => RightWord { word, side: :forward })
+    + back.map(word => RightWord { word, side: :back })
+  prove every word in forward { not back.has(word) }
+  prove words.all_distinct(it => it.word)
   spec in_order = words
   rng.shuffle(edit words)
-  proof permutation_distinct(words, in_order, it => it.0)
+  proof permutation_distinct(words, in_order, it => it.word)
   proof permutation_has_same_items(words, in_order)
   words
 }

@@ -18,20 +18,20 @@ fn ask(
 }
 
 fn right(questions: [Question]) -> List<Text> {
-  questions.map(question => to_text(question.word)).sorted()
+  questions.map(question => to_text(question.right.word)).sorted()
 }
 
 fn wrong(questions: [Question]) -> List<Text> {
   questions
-    .flat_map(question => question.choices.filter(choice => choice != question.word))
+    .flat_map(question => question.choices.filter(choice => choice != question.right.word))
     .map(word => to_text(word))
     .sorted()
 }
 
 test "each direction gets two questions, or one each, or none" {
   expect right(ask("LAZY QUEEN PLOWS FIGS", 1)) == ["FIGS", "LAZY", "PLOWS", "QUEEN"]
-  expect ask("LAZY QUEEN PLOWS IT", 1).map(question => question.is_forward).sorted()
-    == [false, true]
+  expect ask("LAZY QUEEN PLOWS IT", 1).map(question => question.right.side.name).sorted()
+    == ["back", "forward"]
   expect ask("PLOW, PLOWS", 1).is_empty() and ask("A TOWN, A MAN!", 1).is_empty()
 }
 
@@ -71,9 +71,9 @@ test "a direction offers as few of the last tablet's words as it can, and asks a
   lines = Tablet.carve(edit signs, wide, :mirrored, Priorities {}, edit rng).lines
   questions = ask(text, seed, last_played: last)
   expect questions.size == ask(text, seed).size
-  for is_forward in [true, false] {
-    fresh = askable(lines, Cuts {}, is_forward).count(word => not last.contains(to_text(word)))
-    going = questions.filter(question => question.is_forward == is_forward)
+  for side in Side.all {
+    fresh = askable(lines, Cuts {}, side).count(word => not last.contains(to_text(word)))
+    going = questions.filter(question => question.right.side == side)
     expect (right(going) + wrong(going)).count(word => last.contains(word))
       == max(0, going.size - fresh)
   }
@@ -113,9 +113,9 @@ test "the words, their order, their places and the wrong choices are all left to
     questions = ask(four_lines, seed)
     offered.extend(wrong(questions))
     for number, question in questions {
-      places[question.choices.find(question.word) else panic("no choice is right")] += 1
-      if question.is_forward { forward_at[number] += 1 }
-      asked.get_or_insert(question.word, 0) += 1
+      places[question.choices.find(question.right.word) else panic("no choice is right")] += 1
+      if question.right.side == :forward { forward_at[number] += 1 }
+      asked.get_or_insert(question.right.word, 0) += 1
     }
   }
 

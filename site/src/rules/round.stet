@@ -5,7 +5,7 @@ import ./history { Score, every_other }
 import ./questions { Place, Question, are_fair, asked_going }
 import ./tablet { Tablet, directions_get_equal_numbers }
 import ./tally { Tally }
-import ./targets { Spot }
+import ./targets { Side, Spot }
 import ./words { Word, is_in }
 import ./wrap { joined }
 
@@ -212,17 +212,17 @@ pub fn Round.answer(edit self, place: Place?) -> Bool {
   }
 
   question = @question() else return false
-  is_right = place is some(at) and question.choices[at] == question.word
+  is_right = place is some(at) and question.choices[at] == question.right.word
   @answers.push(Answer { question, is_right })
   if @answers.size == @questions.size { @phase = :finished }
   @phase == :finished
 }
 
-// The words that were asked about and not known, from the forward lines or else the return lines.
-pub fn Round.missed_words(self, is_forward: Bool) -> List<Word> {
+// The words that were asked about and not known.
+pub fn Round.missed_words(self, side: Side) -> List<Word> {
   @answers
-    .filter(answer => answer.question.is_forward == is_forward and not answer.is_right)
-    .map(answer => answer.question.word)
+    .filter(answer => answer.question.right.side == side and not answer.is_right)
+    .map(answer => answer.question.right.word)
 }
 
 pub fn Round.mark(self, spot: Spot) -> Mark {
@@ -256,12 +256,11 @@ pub spec fn Round.is_counted(self, tally: Tally, signs: [Spot]) -> Bool {
     and tally.false_taps == signs.count(spot => @taps.has(spot) and not @tablet.is_target(spot))
 }
 
-// The timed forward lines above `end`, or else the timed return lines.
-pub spec fn Round.timed_above(self, end: Int, is_forward: Bool) -> [Int] {
+// One side's timed lines above `end`.
+pub spec fn Round.timed_above(self, end: Int, side: Side) -> [Int] {
   if end <= 0 { return [] }
   line = end - 1
-  @timed_above(line, is_forward)
-    + if (line % 2 == 0) == is_forward and @is_timed(line) { [line] } else { [] }
+  @timed_above(line, side) + if side.has_line(line) and @is_timed(line) { [line] } else { [] }
 }
 
 pub spec fn Round.letters_on(self, line: Int) -> Int {
@@ -283,8 +282,8 @@ pub spec fn Round.is_tally_of(self, tally: Tally, line: Int) -> Bool {
     and @is_clocked(tally, if @is_timed(line) { [line] } else { [] })
 }
 
-pub spec fn Round.has_answers_of(self, tally: Tally, is_forward: Bool) -> Bool {
-  given = @answers.filter(answer => answer.question.is_forward == is_forward)
+pub spec fn Round.has_answers_of(self, tally: Tally, side: Side) -> Bool {
+  given = @answers.filter(answer => answer.question.right.side == side)
   tally.right_answers == given.count(answer => answer.is_right)
     and tally.wrong_answers == given.count(answer => not answer.is_right)
 }
@@ -293,13 +292,13 @@ pub spec fn Round.has_answers_of(self, tally: Tally, is_forward: Bool) -> Bool {
 pub fn Round.score(self) -> Score {
   spec done = @finished_ms.size
   claim result.return_way == @tablet.return_way
-  claim @is_counted(result.forward, @tablet.signs_above(done, true))
-  claim @is_counted(result.back, @tablet.signs_above(done, false))
-  claim @is_clocked(result.forward, @timed_above(done, true))
-  claim @is_clocked(result.back, @timed_above(done, false))
-  claim @has_answers_of(result.forward, true) and @has_answers_of(result.back, false)
+  claim @is_counted(result.forward, @tablet.signs_above(done, :forward))
+  claim @is_counted(result.back, @tablet.signs_above(done, :back))
+  claim @is_clocked(result.forward, @timed_above(done, :forward))
+  claim @is_clocked(result.back, @timed_above(done, :back))
+  claim @has_answers_of(result.forward, :forward) and @has_answers_of(result.back, :back)
   claim if @phase == :finished {
-    result.forward.questions() == asked_going(@questions, true)
+    result.forward.questions() == asked_going(@questions, :forward)
       and result.back.questions() == result.forward.questions()
   }
 
@@ -309,23 +308,23 @@ pub fn Round.score(self) -> Score {
   }
 
   tallies = @tallies()
-  proof lines_add_up(self, tallies, true)
-  proof lines_add_up(self, tallies, false)
-  proof each_target_is_found_or_missed(self, true)
-  proof each_target_is_found_or_missed(self, false)
-  proof each_answer_is_right_or_wrong(@answers, true)
-  proof each_answer_is_right_or_wrong(@answers, false)
+  proof lines_add_up(self, tallies, :forward)
+  proof lines_add_up(self, tallies, :back)
+  proof each_target_is_found_or_missed(self, :forward)
+  proof each_target_is_found_or_missed(self, :back)
+  proof each_answer_is_right_or_wrong(@answers, :forward)
+  proof each_answer_is_right_or_wrong(@answers, :back)
   prove if @phase == :finished { @answers.map(answer => answer.question) == @questions }
   lines = Score.from_lines(tallies, @tablet.return_way)
   Score {
     ..lines,
-    forward: @with_answers(lines.forward, true),
-    back: @with_answers(lines.back, false),
+    forward: @with_answers(lines.forward, :forward),
+    back: @with_answers(lines.back, :back),
   }
 }
 
-fn Round.with_answers(self, tally: Tally, is_forward: Bool) -> Tally {
-  given = @answers.filter(answer => answer.question.is_forward == is_forward)
+fn Round.with_answers(self, tally: Tally, side: Side) -> Tally {
+  given = @answers.filter(answer => answer.question.right.side == side)
   Tally {
     ..tally,
     right_answers: given.count(answer => answer.is_right),

@@ -106,13 +106,13 @@ test "a wrong word or no word counts against its own direction alone" {
   for now in [1000, 2000, 3000, 4000] { _ = round.turn(now) }
   (missed, is_guess) = ("KING".char_list(), each(true, false))
   while round.question() is some(question) {
-    is_known = question.word != missed
-    place = question.choices.find_where(choice => (choice == question.word) == is_known)
+    is_known = question.right.word != missed
+    place = question.choices.find_where(choice => (choice == question.right.word) == is_known)
     _ = round.answer(if is_known or is_guess { Place.of(place else -1) } else { none })
   }
 
   score = round.score()
   expect [score.forward, score.back].map(it => (it.right_answers, it.wrong_answers))
     == [(2, 0), (1, 1)]
-  expect round.missed_words(true).is_empty() and round.missed_words(false) == [missed]
+  expect round.missed_words(:forward).is_empty() and round.missed_words(:back) == [missed]
 }

@@ -64,9 +64,9 @@ pub fn compose(slab: Slab, practiced: Practiced, edit rng: Rng) -> List<Char> {
   claim rows.size == slab.rows and are_balanced(rows)
   claim every letter in practiced {
     if is_flippable(letter) {
-      appears_going([letter], rows, true) and appears_going([letter], rows, false)
+      appears_going([letter], rows, :forward) and appears_going([letter], rows, :back)
     } else {
-      appears_going([letter], rows, true) or appears_going([letter], rows, false)
+      appears_going([letter], rows, :forward) or appears_going([letter], rows, :back)
     }
   }
 
@@ -95,7 +95,8 @@ fn extra_forward_letters(lines: [Line]) -> Int {
 // Targets are matched by letter, so one that's to be flipped has to be there in both directions.
 fn can_practice(letters: [Char], lines: [Line]) -> Bool {
   letters.count(is_flippable) <= pairs_wanted(lines) and letters.all(letter => {
-    (forward, back) = (appears_going([letter], lines, true), appears_going([letter], lines, false))
+    (forward, back) =
+      (appears_going([letter], lines, :forward), appears_going([letter], lines, :back))
     if is_flippable(letter) { forward and back } else { forward or back }
   })
 }

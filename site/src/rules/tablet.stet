@@ -3,7 +3,7 @@ import random { Rng }
 import ./practice { Priorities }
 import ./shapes { Direction, lopsided_letters }
 import ./targets {
-  Line, Pair, Spot, are_apart, leave_no_room, match_where_possible, put_first, runs_forward,
+  Line, Pair, Side, Spot, are_apart, leave_no_room, match_where_possible, put_first, runs_forward,
 }
 import ./wrap { Columns, joined, wrap }
 
@@ -59,7 +59,7 @@ pub fn Tablet.carve(
     or (result.pairs.size < few and leave_no_room(result.pairs, result.lines))
 
   // There's something to find whenever both directions have a letter that can be flipped.
-  claim if result.can_flip_a_letter(true) and result.can_flip_a_letter(false) {
+  claim if result.can_flip_a_letter(:forward) and result.can_flip_a_letter(:back) {
     result.pairs.size > 0
   }
 
@@ -148,40 +148,40 @@ pub fn Tablet.row(self, line: Int) -> List<Spot> {
   spots
 }
 
-// The signs that are drawn on the forward lines above `end`, or else on the return lines.
-pub spec fn Tablet.signs_above(self, end: Int, is_forward: Bool) -> [Spot] {
+// The signs that are drawn on one side's lines above `end`.
+pub spec fn Tablet.signs_above(self, end: Int, side: Side) -> [Spot] {
   if not 0 < end <= @lines.size { return [] }
   line = end - 1
-  @signs_above(line, is_forward) + if (line % 2 == 0) == is_forward { @row(line) } else { [] }
+  @signs_above(line, side) + if side.has_line(line) { @row(line) } else { [] }
 }
 
-pub spec fn Tablet.signs(self, is_forward: Bool) -> [Spot] { @signs_above(@lines.size, is_forward) }
+pub spec fn Tablet.signs(self, side: Side) -> [Spot] { @signs_above(@lines.size, side) }
 
-pub spec fn Tablet.targets(self, is_forward: Bool) -> [Spot] {
-  @signs(is_forward).filter(spot => @is_target(spot))
+pub spec fn Tablet.targets(self, side: Side) -> [Spot] {
+  @signs(side).filter(spot => @is_target(spot))
 }
 
-pub spec fn Tablet.can_flip_a_letter(self, is_forward: Bool) -> Bool {
-  any spot in @signs(is_forward) { lopsided_letters.has(spot.sign) }
+pub spec fn Tablet.can_flip_a_letter(self, side: Side) -> Bool {
+  any spot in @signs(side) { lopsided_letters.has(spot.sign) }
 }
 
 pub spec fn uses(spots: [Spot], letter: Char) -> Int { spots.count(spot => spot.sign == letter) }
 
 // The next two rules count what the page draws and scores, which is `row` and `is_target`.
 pub proof fn directions_get_equal_numbers(tablet: Tablet) {
-  claim tablet.targets(true).size == tablet.pairs.size
-  claim tablet.targets(false).size == tablet.pairs.size
+  claim tablet.targets(:forward).size == tablet.pairs.size
+  claim tablet.targets(:back).size == tablet.pairs.size
 
   targets_are_the_pairs(tablet)
 }
 
 // Either both directions have the same letters as targets, or every match in the text is used.
 pub proof fn letters_match_where_the_text_allows(tablet: Tablet) {
-  spec (forward, back) = (tablet.targets(true), tablet.targets(false))
+  spec (forward, back) = (tablet.targets(:forward), tablet.targets(:back))
   claim (every letter: Char { uses(forward, letter) == uses(back, letter) })
     or every letter in lopsided_letters {
       min(uses(forward, letter), uses(back, letter))
-        == min(uses(tablet.signs(true), letter), uses(tablet.signs(false), letter))
+        == min(uses(tablet.signs(:forward), letter), uses(tablet.signs(:back), letter))
     }
 
   if every pair in tablet.pairs { pair.is_matched() } {
@@ -191,7 +191,7 @@ pub proof fn letters_match_where_the_text_allows(tablet: Tablet) {
   } else {
     prove every letter in lopsided_letters {
       min(uses(forward, letter), uses(back, letter))
-        == min(uses(tablet.signs(true), letter), uses(tablet.signs(false), letter))
+        == min(uses(tablet.signs(:forward), letter), uses(tablet.signs(:back), letter))
     } by {
       letter_is_used_up(tablet, letter)
     }

@@ -13,7 +13,22 @@ pub data Spot { line: Int, index: Int, sign: Char }
 
 pub data Pair { forward: Spot, back: Spot }
 
+// A tablet's forward lines, or its return lines, whichever way up those are.
+pub type Side = forward | back
+
+pub fn Side.other(self) -> Side {
+  claim result != self
+
+  if self == :forward { :back } else { :forward }
+}
+
+pub spec fn Side.has_line(self, line: Int) -> Bool { (line % 2 == 0) == (self == :forward) }
+
 pub fn runs_forward(line: Int) -> Bool { line % 2 == 0 }
+
+pub fn side_of(line: Int) -> Side {
+  if runs_forward(line) { :forward } else { :back }
+}
 
 pub fn Spot.is_on(self, lines: [Line]) -> Bool {
   0 <= @line < lines.size and 0 <= @index < lines[@line].size and lines[@line][@index] == @sign

@@ -1,7 +1,7 @@
 // Finds the words that a question can offer. A word is what lies between spaces, less any
 // punctuation at its ends.
 import ./alphabet { is_letter }
-import ./targets { Line, runs_forward }
+import ./targets { Line, Side, side_of }
 import ./wrap { joined }
 
 const fewest_letters = 4
@@ -62,26 +62,23 @@ pub fn whole_words(signs: [Char], cuts: Cuts) -> List<Word> {
   words
 }
 
-// Whether the word is on a forward line, or else on a return line.
-pub fn appears_going(word: [Char], lines: [Line], is_forward: Bool) -> Bool {
-  claim result
-    == any number, line in lines { (number % 2 == 0) == is_forward and appears_in(word, line) }
+// Whether the word is on one of this side's lines.
+pub fn appears_going(word: [Char], lines: [Line], side: Side) -> Bool {
+  claim result == any number, line in lines { side.has_line(number) and appears_in(word, line) }
 
   for number, line in lines {
-    if runs_forward(number) == is_forward and appears_in(word, line) { return true }
+    if side_of(number) == side and appears_in(word, line) { return true }
   }
 
   false
 }
 
-pub proof fn a_lines_word_is_on_the_tablet(word: [Char], lines: [Line], is_forward: Bool) {
-  require appears_going(word, lines, is_forward)
+pub proof fn a_lines_word_is_on_the_tablet(word: [Char], lines: [Line], side: Side) {
+  require appears_going(word, lines, side)
   claim is_in(word, joined(lines))
 
   (earlier, last) = (lines[..lines.size - 1], lines[lines.size - 1])
-  if appears_going(word, earlier, is_forward) {
-    a_lines_word_is_on_the_tablet(word, earlier, is_forward)
-  }
+  if appears_going(word, earlier, side) { a_lines_word_is_on_the_tablet(word, earlier, side) }
 
   stays_in_a_longer_text(word, joined(earlier), last)
 }
@@ -90,25 +87,25 @@ proof fn stays_in_a_longer_text(word: [Char], first: [Char], second: [Char]) {
   claim if is_in(word, first) or is_in(word, second) { is_in(word, first + second) }
 }
 
-// The words that can be known only by reading the forward lines, or else the return lines.
-pub fn askable(lines: [Line], cuts: Cuts, is_forward: Bool) -> List<Word> {
+// The words that can be known only by reading this side's lines.
+pub fn askable(lines: [Line], cuts: Cuts, side: Side) -> List<Word> {
   claim result.all_distinct(word => word)
   claim every word in result {
     can_be_offered(word)
-      and appears_going(word, lines, is_forward)
-      and not appears_going(word, lines, not is_forward)
+      and appears_going(word, lines, side)
+      and not appears_going(word, lines, side.other())
   }
 
   var words = List<Word>()
   for number, line in lines {
-    if runs_forward(number) != is_forward { continue }
+    if side_of(number) != side { continue }
     line_cuts = Cuts {
       at_start: ends_mid_word(lines[..number].flatten(), cuts.at_start),
       at_end: carries_on_word(lines[number + 1..].flatten(), cuts.at_end),
     }
 
     for word in whole_words(line, line_cuts) {
-      if not appears_going(word, lines, not is_forward) { words.push_unique(word) }
+      if not appears_going(word, lines, side.other()) { words.push_unique(word) }
     }
   }
 

@@ -14,7 +14,7 @@ expect found_in(" SHARE AND PLOW ", Cuts { at_start: true, at_end: true }) == ["
 // The forward words and the return words of some lines, which are parted by bars.
 fn askable_in(text: Str) -> List<Text> {
   lines = text.split('|').list().map(line => line.char_list())
-  [true, false].map(way => askable(lines, Cuts {}, way).map(word => to_text(word)).join(" "))
+  Side.all.map(side => askable(lines, Cuts {}, side).map(word => to_text(word)).join(" "))
 }
 
 expect askable_in(
@@ -27,7 +27,7 @@ expect askable_in("BOUSTROP|HEDON |MASONS") == ["MASONS", ""]
 expect askable_in("GAZELLES|, JARS |(((((((((|PLOW)") == ["GAZELLES", "JARS PLOW"]
 
 // This goes by the ticket's words. Of the lines, the first and the last belong to other tablets.
-fn askable_slowly(lines: [Text], is_forward: Bool) -> List<Text> {
+fn askable_slowly(lines: [Text], side: Side) -> List<Text> {
   (text, ours) = (lines.join(""), lines[1..lines.size - 1])
   var words = List<Text>(), at = 0
   for between in text.split(' ') {
@@ -37,7 +37,7 @@ fn askable_slowly(lines: [Text], is_forward: Bool) -> List<Text> {
     if word.size < 4 or word.has(',') or word.has('1') { continue }
     var is_whole = false, is_elsewhere = false, line_start = lines[0].size
     for number, line in ours {
-      if (number % 2 == 0) != is_forward {
+      if (number % 2 == 0) != (side == :forward) {
         if line.contains(word) { is_elsewhere = true }
       } else if line_start <= start and start + word.size <= line_start + line.size {
         is_whole = true
@@ -64,9 +64,9 @@ test "the words that can be asked are those of a slow reading, wherever the line
       at_end: carries_on_word(lines[lines.size - 1], false),
     }
 
-    for is_forward in [true, false] {
-      words = askable(lines[1..lines.size - 1], cuts, is_forward).map(word => to_text(word))
-      expect words == askable_slowly(texts, is_forward)
+    for side in Side.all {
+      words = askable(lines[1..lines.size - 1], cuts, side).map(word => to_text(word))
+      expect words == askable_slowly(texts, side)
       asked += words.size
     }
   }

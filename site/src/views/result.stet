@@ -5,6 +5,7 @@ import ../rules/accept { to_text }
 import ../rules/history { other_way, tablets_before_inverted }
 import ../rules/shapes { Direction }
 import ../rules/tally { total }
+import ../rules/targets { Side }
 import ./figures { Comparison }
 
 pub view Result() {
@@ -25,8 +26,8 @@ pub view Result() {
     if @score.back.pace_against(@score.forward) is some(pace) {
       <p>"{@score.return_way.label}, you read at {pace}% of your forward speed."</p>
     }
-    <MissedWords direction={:forward}/>
-    <MissedWords direction={@score.return_way}/>
+    <MissedWords side={:forward} direction={:forward}/>
+    <MissedWords side={:back} direction={@score.return_way}/>
     if @untimed > 0 {
       <p>"{@untimed.with_noun("line wasn't", "lines weren't")} timed."</p>
     }
@@ -49,8 +50,8 @@ pub view Result() {
   <Comparison scores={[@score]} is_result={true}/>
 }
 
-view MissedWords(direction: Direction) {
-  live words = game.current.missed_words(direction == :forward).map(word => to_text(word))
+view MissedWords(side: Side, direction: Direction) {
+  live words = game.current.missed_words(side).map(word => to_text(word))
 
   if not @words.is_empty() {
     <p>

@@ -1,17 +1,16 @@
 part of tablet
 
-proof fn signs_are_listed_once(tablet: Tablet, end: Int, is_forward: Bool) {
+proof fn signs_are_listed_once(tablet: Tablet, end: Int, side: Side) {
   require 0 <= end <= tablet.lines.size
 
-  spec signs = tablet.signs_above(end, is_forward)
+  spec signs = tablet.signs_above(end, side)
   claim every spot: Spot {
-    signs.has(spot)
-      == (spot.is_on(tablet.lines) and spot.line < end and (spot.line % 2 == 0) == is_forward)
+    signs.has(spot) == (spot.is_on(tablet.lines) and spot.line < end and side.has_line(spot.line))
   }
 
   claim signs.all_distinct(spot => spot)
 
-  if end > 0 { signs_are_listed_once(tablet, end - 1, is_forward) }
+  if end > 0 { signs_are_listed_once(tablet, end - 1, side) }
 }
 
 proof fn same_spots(a: [Spot], b: [Spot]) {
@@ -21,26 +20,26 @@ proof fn same_spots(a: [Spot], b: [Spot]) {
 }
 
 proof fn targets_are_the_pairs(tablet: Tablet) {
-  claim is_permutation(tablet.targets(true), tablet.pairs.map(pair => pair.forward))
-  claim is_permutation(tablet.targets(false), tablet.pairs.map(pair => pair.back))
+  claim is_permutation(tablet.targets(:forward), tablet.pairs.map(pair => pair.forward))
+  claim is_permutation(tablet.targets(:back), tablet.pairs.map(pair => pair.back))
 
-  signs_are_listed_once(tablet, tablet.lines.size, true)
-  signs_are_listed_once(tablet, tablet.lines.size, false)
-  same_spots(tablet.targets(true), tablet.pairs.map(pair => pair.forward))
-  same_spots(tablet.targets(false), tablet.pairs.map(pair => pair.back))
+  signs_are_listed_once(tablet, tablet.lines.size, :forward)
+  signs_are_listed_once(tablet, tablet.lines.size, :back)
+  same_spots(tablet.targets(:forward), tablet.pairs.map(pair => pair.forward))
+  same_spots(tablet.targets(:back), tablet.pairs.map(pair => pair.back))
 }
 
 proof fn uses_in_pairs(tablet: Tablet, letter: Char) {
-  claim uses(tablet.targets(true), letter)
+  claim uses(tablet.targets(:forward), letter)
     == tablet.pairs.count(pair => pair.forward.sign == letter)
-  claim uses(tablet.targets(false), letter) == tablet.pairs.count(pair => pair.back.sign == letter)
+  claim uses(tablet.targets(:back), letter) == tablet.pairs.count(pair => pair.back.sign == letter)
 
   targets_are_the_pairs(tablet)
 }
 
 proof fn letter_is_even(tablet: Tablet, letter: Char) {
   require every pair in tablet.pairs { pair.is_matched() }
-  claim uses(tablet.targets(true), letter) == uses(tablet.targets(false), letter)
+  claim uses(tablet.targets(:forward), letter) == uses(tablet.targets(:back), letter)
 
   uses_in_pairs(tablet, letter)
 }
@@ -63,12 +62,12 @@ proof fn one_side_is_all_matched(tablet: Tablet, letter: Char) {
   require lopsided_letters.has(letter), any pair in tablet.pairs { not pair.is_matched() }
 
   spec matched = matched_pairs(tablet, letter)
-  claim min(uses(tablet.signs(true), letter), uses(tablet.signs(false), letter)) <= matched.size
+  claim min(uses(tablet.signs(:forward), letter), uses(tablet.signs(:back), letter)) <= matched.size
 
-  signs_are_listed_once(tablet, tablet.lines.size, true)
-  signs_are_listed_once(tablet, tablet.lines.size, false)
-  spec forward = tablet.signs(true).filter(spot => spot.sign == letter)
-  spec back = tablet.signs(false).filter(spot => spot.sign == letter)
+  signs_are_listed_once(tablet, tablet.lines.size, :forward)
+  signs_are_listed_once(tablet, tablet.lines.size, :back)
+  spec forward = tablet.signs(:forward).filter(spot => spot.sign == letter)
+  spec back = tablet.signs(:back).filter(spot => spot.sign == letter)
   spec (firsts, seconds) = (matched.map(pair => pair.forward), matched.map(pair => pair.back))
   if forward.first_where(spot => not firsts.has(spot)) is some(spare) {
     prove every spot in back { seconds.has(spot) } by {
@@ -83,25 +82,25 @@ proof fn one_side_is_all_matched(tablet: Tablet, letter: Char) {
 
 proof fn letter_is_used_up(tablet: Tablet, letter: Char) {
   require lopsided_letters.has(letter), any pair in tablet.pairs { not pair.is_matched() }
-  claim min(uses(tablet.targets(true), letter), uses(tablet.targets(false), letter))
-    == min(uses(tablet.signs(true), letter), uses(tablet.signs(false), letter))
+  claim min(uses(tablet.targets(:forward), letter), uses(tablet.targets(:back), letter))
+    == min(uses(tablet.signs(:forward), letter), uses(tablet.signs(:back), letter))
 
   uses_in_pairs(tablet, letter)
   one_side_is_all_matched(tablet, letter)
   spec matches = matched_pairs(tablet, letter).size
-  prove matches <= uses(tablet.targets(true), letter) <= uses(tablet.signs(true), letter)
-  prove matches <= uses(tablet.targets(false), letter) <= uses(tablet.signs(false), letter)
+  prove matches <= uses(tablet.targets(:forward), letter) <= uses(tablet.signs(:forward), letter)
+  prove matches <= uses(tablet.targets(:back), letter) <= uses(tablet.signs(:back), letter)
 }
 
 proof fn flippable_letters_make_room(tablet: Tablet) {
-  claim if tablet.can_flip_a_letter(true) and tablet.can_flip_a_letter(false) {
+  claim if tablet.can_flip_a_letter(:forward) and tablet.can_flip_a_letter(:back) {
     not leave_no_room([], tablet.lines)
   }
 
-  signs_are_listed_once(tablet, tablet.lines.size, true)
-  signs_are_listed_once(tablet, tablet.lines.size, false)
-  if tablet.signs(true).first_where(spot => lopsided_letters.has(spot.sign)) is some(forward) {
-    if tablet.signs(false).first_where(spot => lopsided_letters.has(spot.sign)) is some(back) {
+  signs_are_listed_once(tablet, tablet.lines.size, :forward)
+  signs_are_listed_once(tablet, tablet.lines.size, :back)
+  if tablet.signs(:forward).first_where(spot => lopsided_letters.has(spot.sign)) is some(forward) {
+    if tablet.signs(:back).first_where(spot => lopsided_letters.has(spot.sign)) is some(back) {
       pair_is_room(Pair { forward, back }, tablet.lines)
     }
   }
