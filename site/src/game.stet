@@ -4,15 +4,14 @@ import ./bookmark
 import ./keys
 import ./my_letters
 import ./progress
-import ./rules/accept { to_text }
 import ./rules/history
+import ./rules/passage { Passage }
 import ./rules/practice { Priorities }
 import ./rules/questions { Place }
 import ./rules/round { Round }
 import ./rules/sentences
 import ./rules/tablet { ReturnWay, Slab, Tablet }
 import ./rules/targets { Spot }
-import ./rules/words { ends_mid_word }
 import ./rules/wrap { joined }
 
 const idle_limit = 1m
@@ -22,32 +21,18 @@ live priorities = Priorities {
   hardly_noticed: progress.hardly_noticed,
 }
 
-pub var current = made_up_round(history.next_way(progress.scores), [])
-pub var is_own_text = false
-pub var uncarved = bookmark.unread.char_list()
+// The player's own text, from the start of the tablet in play. It's empty if that one is made up.
+pub var own_text = bookmark.unread()
+pub live is_own_text = not @own_text.signs.is_empty()
 
-// A word that's longer than a line may be broken across tablets, and its end mustn't be asked
-// about.
-var is_current_mid_word = false
-var is_uncarved_mid_word = bookmark.is_mid_word
-
-// The text of the latest tablet to be started, whose words would be unfair as wrong choices.
+// The text of the latest tablet to be started. The player may remember its words, so the next
+// questions offer none as a wrong choice, and ask about one only for want of any other.
 var last_played = List<Char>()
+
+pub var current = new_round(@own_text, history.next_way(progress.scores))
 
 // A tap or an arrow shows that the player is there, even if it changes nothing.
 var moves = 0
-
-// The part of the player's own text that a reload would have to carve again.
-live unfinished = if @is_own_text and @current.phase != :finished {
-  @current.tablet.lines.flatten()
-} else {
-  List<Char>()
-}
-
-pub live has_text_left = not (@unfinished.is_empty() and @uncarved.is_empty())
-
-live is_left_mid_word = @has_text_left
-  and if @unfinished.is_empty() { @is_uncarved_mid_word } else { @is_current_mid_word }
 
 // Another tab may erase the progress after this one's way was chosen.
 live is_inverted_too_soon = @current.phase == :ready
@@ -59,6 +44,9 @@ tested claim if @current.phase == :ready and progress.scores.size < 3 {
   @current.tablet.return_way == :mirrored
 }
 
+// Whatever led to it, a tablet of the player's own text is at their place in it.
+tested claim if @is_own_text { @own_text.signs.starts_with(@current.tablet.lines.flatten()) }
+
 // A phone gets shorter lines, so that each letter is wide enough to tap.
 fn slab() -> Slab {
   if Window.size().0 < 640 { Slab { columns: 14, rows: 10 } } else { Slab { columns: 24, rows: 6 } }
@@ -68,66 +56,90 @@ fn now() -> Int { Clock.monotonic_micros() / 1000 }
 
 fn fresh_rng() -> random.Rng { random.new(Random.below(1 << 48)) }
 
-fn carve(edit text: List<Char>, stone: Slab, way: ReturnWay) -> Tablet {
+fn carve(text: [Char], stone: Slab, way: ReturnWay) -> Tablet {
   var rng = fresh_rng()
-  Tablet.carve(edit text, stone, way, @priorities, edit rng)
+  Tablet.carve(text, stone, way, @priorities, edit rng)
 }
 
-fn made_up_round(way: ReturnWay, last_played: [Char]) -> Round {
-  claim result.phase == :ready
-  claim result.tablet.return_way == way
+fn made_up_round(way: ReturnWay) -> Round {
+  claim result.phase == :ready and result.tablet.return_way == way
   claim result.tablet.priorities.practiced == old my_letters.practiced
   claim result.tablet.priorities.hardly_noticed == old progress.hardly_noticed
   claim sentences.are_balanced(result.tablet.lines)
 
   stone = slab()
   var rng = fresh_rng()
-  var text = sentences.compose(stone, @priorities.practiced, edit rng)
-  tablet = carve(edit text, stone, way)
-  Round(tablet, questions.for_made_up(tablet.lines, last_played, edit rng))
+  tablet = carve(sentences.compose(stone, @priorities.practiced, edit rng), stone, way)
+  Round(tablet, questions.for_made_up(tablet.lines, @last_played, edit rng))
 }
 
-// Puts a tablet of the player's own text in play, and keeps the rest for later.
-fn set_out(tablet: Tablet, is_mid_word: Bool, take rest: List<Char>) {
+fn own_round(tablet: Tablet, text: Passage) -> Round {
   var rng = fresh_rng()
-  asked = questions.for_own_text(tablet.lines, is_mid_word, rest, @last_played, edit rng)
-  @current = Round(tablet, asked)
-  @is_current_mid_word = is_mid_word
-  @uncarved = rest
-  @is_uncarved_mid_word = ends_mid_word(tablet.lines.flatten(), is_mid_word)
+  Round(tablet, questions.for_own_text(tablet.lines, text, @last_played, edit rng))
 }
+
+// The start of this text, or made-up sentences if it's empty.
+fn new_round(text: Passage, way: ReturnWay) -> Round {
+  claim result.tablet.return_way == way
+  claim result.tablet.priorities.practiced == old my_letters.practiced
+  claim result.tablet.priorities.hardly_noticed == old progress.hardly_noticed
+  claim if text.signs.is_empty() {
+    sentences.are_balanced(result.tablet.lines)
+  } else {
+    text.signs.starts_with(joined(result.tablet.lines))
+  }
+
+  if text.signs.is_empty() {
+    made_up_round(way)
+  } else {
+    own_round(carve(text.signs, slab(), way), text)
+  }
+}
+
+// The part of the player's own text that's waiting for later tablets.
+fn uncarved() -> Passage {
+  if @is_own_text { @own_text.after(@current.tablet.lines) } else { Passage {} }
+}
+
+// The part that a reload would have to carve again.
+fn unread() -> Passage {
+  if @current.phase == :finished { uncarved() } else { @own_text }
+}
+
+pub fn has_text_left() -> Bool { not unread().signs.is_empty() }
 
 // Goes on with the player's own text if there's any left.
 pub fn next_tablet(way: ReturnWay) {
   claim @current.tablet.return_way == way
   claim @current.tablet.priorities.practiced == old my_letters.practiced
   claim @current.tablet.priorities.hardly_noticed == old progress.hardly_noticed
-  claim @is_own_text == not (old @uncarved).is_empty()
+
+  // The text moves on by just the tablet that was in play, and the new one is carved from there.
+  claim if old @is_own_text {
+    joined(old @current.tablet.lines) + @own_text.signs == old @own_text.signs
+  } else {
+    not @is_own_text
+  }
+
   claim if @is_own_text {
-    joined(@current.tablet.lines) + @uncarved == old @uncarved
+    @own_text.signs.starts_with(joined(@current.tablet.lines))
   } else {
-    @uncarved.is_empty() and sentences.are_balanced(@current.tablet.lines)
+    sentences.are_balanced(@current.tablet.lines)
   }
 
-  has_text = not @uncarved.is_empty()
-  if has_text {
-    var text = @uncarved
-    tablet = carve(edit text, slab(), way)
-    set_out(tablet, @is_uncarved_mid_word, text)
-  } else {
-    @current = made_up_round(way, @last_played)
-  }
-
-  @is_own_text = has_text
+  @own_text = uncarved()
+  @current = new_round(@own_text, way)
 }
 
 // Returns false, and keeps the tablet in play, if the text's first tablet would have no targets.
-pub fn use_own_text(take text: List<Char>) -> Bool {
+pub fn use_own_text(take signs: List<Char>) -> Bool {
   claim last Tablet.carve returned first and result == (first.pairs.size > 0)
   claim if result {
-    joined(@current.tablet.lines) + @uncarved == old text and @current.tablet.pairs.size > 0
+    @own_text.signs == old signs
+      and @own_text.signs.starts_with(joined(@current.tablet.lines))
+      and @current.tablet.pairs.size > 0
   } else {
-    identical(@current, old @current) and @uncarved == old @uncarved
+    identical(@current, old @current) and @own_text == old @own_text
   }
 
   claim @is_own_text == (result or old @is_own_text)
@@ -145,10 +157,10 @@ pub fn use_own_text(take text: List<Char>) -> Bool {
     @current.tablet.return_way
   }
 
-  first = carve(edit text, slab(), way)
+  first = carve(signs, slab(), way)
   if first.pairs.is_empty() { return false }
-  set_out(first, false, text)
-  @is_own_text = true
+  @own_text = Passage { signs }
+  @current = own_round(first, @own_text)
   true
 }
 
@@ -166,7 +178,7 @@ fn follow_letters() {
   claim @current.tablet.return_way == old @current.tablet.return_way
 
   // None of the player's own text is skipped or repeated.
-  claim @uncarved == old @uncarved and @is_own_text == old @is_own_text
+  claim @own_text == old @own_text
   claim if @is_own_text { @current.tablet.lines == old @current.tablet.lines }
 
   if @current.phase != :ready or @current.tablet.priorities == @priorities { return }
@@ -175,7 +187,7 @@ fn follow_letters() {
     tablet = @current.tablet.retargeted(@priorities, edit rng)
     @current = Round(tablet, @current.questions)
   } else {
-    @current = made_up_round(@current.tablet.return_way, @last_played)
+    @current = made_up_round(@current.tablet.return_way)
   }
 }
 
@@ -186,7 +198,7 @@ fn follow_progress() {
     identical(@current, old @current)
   }
 
-  claim @current.tablet.lines == old @current.tablet.lines and @uncarved == old @uncarved
+  claim @current.tablet.lines == old @current.tablet.lines and @own_text == old @own_text
   claim @current.tablet.pairs == old @current.tablet.pairs
   claim @current.questions == old @current.questions
 
@@ -196,18 +208,18 @@ fn follow_progress() {
 }
 
 pub fn drop_own_text() {
-  claim @uncarved.is_empty() and not @is_own_text
+  claim @own_text.signs.is_empty() and not @is_own_text
 
-  @uncarved.clear()
+  @own_text = Passage {}
   next_tablet(@current.tablet.return_way)
 }
 
 pub fn start_over() {
-  claim @uncarved.is_empty() and not @is_own_text
+  claim @own_text.signs.is_empty() and not @is_own_text
 
   progress.erase()
   my_letters.keep("")
-  @uncarved.clear()
+  @own_text = Passage {}
   next_tablet(history.next_way([]))
 }
 
@@ -233,10 +245,6 @@ pub fn answer(place: Place?) {
   if @current.answer(place) { progress.add(@current.score()) }
 }
 
-task go_on_from_bookmark {
-  if not @uncarved.is_empty() { next_tablet(@current.tablet.return_way) }
-}
-
 // Another tab may change these.
 task watch_letters {
   restart on @priorities
@@ -251,9 +259,9 @@ task watch_progress {
 }
 
 task move_bookmark {
-  restart on @unfinished, @uncarved, @is_left_mid_word
+  restart on @own_text, @current.phase == :finished
 
-  bookmark.keep_unread(to_text(@unfinished + @uncarved), @is_left_mid_word)
+  bookmark.keep_unread(unread())
 }
 
 task pause_when_hidden {

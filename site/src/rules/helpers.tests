@@ -3,6 +3,6 @@ import ./practice { Priorities }
 import ./tablet { ReturnWay, Slab, Tablet }
 
 pub fn carved(text: Str, return_way: ReturnWay = :mirrored) -> Tablet {
-  var signs = text.char_list(), rng = random.new(1)
-  Tablet.carve(edit signs, Slab { columns: 8, rows: 4 }, return_way, Priorities {}, edit rng)
+  var rng = random.new(1)
+  Tablet.carve(text.char_list(), Slab { columns: 8, rows: 4 }, return_way, Priorities {}, edit rng)
 }

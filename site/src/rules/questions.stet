@@ -1,11 +1,12 @@
 // Draws the questions that show whether a tablet's lines were read.
 import random { Rng }
 import ./everyday { everyday_words }
+import ./passage { Passage }
 import ./sentences
 import ./targets { Line, Side }
 import ./words {
   Cuts, Word, a_lines_word_is_on_the_tablet, appears_going, appears_in, askable, can_be_offered,
-  carries_on_word, ends_mid_word, is_in, whole_words,
+  carries_on_word, is_in, whole_words,
 }
 import ./wrap { joined }
 
@@ -55,19 +56,18 @@ pub fn for_made_up(lines: [Line], last_played: [Char], edit rng: Rng) -> List<Qu
   draw(lines, Cuts {}, sentences.vocabulary, last_played, edit rng)
 }
 
-// `rest` is the text that's waiting for later tablets.
+// These lines are the start of `text`, whose unread rest gives the wrong choices.
 pub fn for_own_text(
   lines: [Line],
-  starts_mid_word: Bool,
-  rest: [Char],
+  text: Passage,
   last_played: [Char],
   edit rng: Rng,
 ) -> List<Question> {
   claim are_fair(result, lines)
 
-  cuts = Cuts { at_start: starts_mid_word, at_end: carries_on_word(rest, false) }
-  unread = whole_words(rest, Cuts { at_start: ends_mid_word(lines.flatten(), starts_mid_word) })
-  draw(lines, cuts, unread, last_played, edit rng)
+  rest = text.after(lines)
+  cuts = Cuts { at_start: text.starts_mid_word, at_end: carries_on_word(rest.signs) }
+  draw(lines, cuts, whole_words(rest.signs, rest.cuts()), last_played, edit rng)
 }
 
 // Wrong choices come from the `spare` words, and from everyday ones when those run out.

@@ -12,9 +12,10 @@ fn ask(
   last_played: Str = "",
   starts_mid_word: Bool = false,
 ) -> List<Question> {
-  var rest = text.char_list(), rng = random.new(seed)
-  tablet = Tablet.carve(edit rest, wide, :mirrored, Priorities {}, edit rng)
-  for_own_text(tablet.lines, starts_mid_word, rest, last_played.char_list(), edit rng)
+  var rng = random.new(seed)
+  passage = Passage { signs: text.char_list(), starts_mid_word }
+  tablet = Tablet.carve(passage.signs, wide, :mirrored, Priorities {}, edit rng)
+  for_own_text(tablet.lines, passage, last_played.char_list(), edit rng)
 }
 
 fn right(questions: [Question]) -> List<Text> {
@@ -67,8 +68,7 @@ test "a direction offers as few of the last tablet's words as it can, and asks a
   stock = "OX PLOW PLOWMAN FIGS JARS QUEEN KING BAKING RING SPRING".words().list()
   text = rng.sample(stock, 3 + rng.below(8)).join(" ")
   last = rng.sample(stock, rng.below(11)).join(" ")
-  var signs = text.char_list()
-  lines = Tablet.carve(edit signs, wide, :mirrored, Priorities {}, edit rng).lines
+  lines = Tablet.carve(text.char_list(), wide, :mirrored, Priorities {}, edit rng).lines
   questions = ask(text, seed, last_played: last)
   expect questions.size == ask(text, seed).size
   for side in Side.all {
@@ -94,9 +94,9 @@ test "made-up tablets get four questions from their own vocabulary, with none fr
   slab = each(wide, Slab { columns: 14, rows: 10 })
   var rng = random.new(each(0..5)), last = ""
   for _ in 0..20 {
-    var signs = sentences.compose(slab, [], edit rng)
+    signs = sentences.compose(slab, [], edit rng)
     text = to_text(signs)
-    lines = Tablet.carve(edit signs, slab, :mirrored, Priorities {}, edit rng).lines
+    lines = Tablet.carve(signs, slab, :mirrored, Priorities {}, edit rng).lines
     questions = for_made_up(lines, last.char_list(), edit rng)
     offered = right(questions) + wrong(questions)
     expect Set.of(offered).size == 16

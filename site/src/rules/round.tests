@@ -1,5 +1,6 @@
 import random
 import ./helpers { carved }
+import ./passage { Passage }
 import ./questions
 
 // The two Ns are the only letters here that can be flipped.
@@ -76,7 +77,8 @@ test "an idle line keeps its marks, and loses its letters and its time" {
 fn with_questions() -> Round {
   tablet = carved("FIGS JARS PLOW KING")
   var rng = random.new(1)
-  var round = Round(tablet, questions.for_own_text(tablet.lines, false, [], [], edit rng))
+  text = Passage { signs: tablet.lines.flatten() }
+  var round = Round(tablet, questions.for_own_text(tablet.lines, text, [], edit rng))
   round.resume(0)
   round
 }

@@ -5,12 +5,12 @@ import ./tablet { Tablet }
 test "made-up sentences fill one tablet, and have several matched pairs of targets" {
   slab = each(Slab { columns: 24, rows: 6 }, Slab { columns: 14, rows: 10 })
   var rng = random.new(each(0..40))
-  var text = compose(slab, [], edit rng)
+  text = compose(slab, [], edit rng)
   expect accept(to_text(text)).signs == text
   expect text.last() is some('.' | '?' | '!')
 
-  tablet = Tablet.carve(edit text, slab, :mirrored, Priorities {}, edit rng)
-  expect text.is_empty() and tablet.lines.size == slab.rows
+  tablet = Tablet.carve(text, slab, :mirrored, Priorities {}, edit rng)
+  expect tablet.lines.flatten() == text and tablet.lines.size == slab.rows
   expect 3 <= tablet.pairs.size <= 4 and tablet.pairs.all(pair => pair.is_matched())
 }
 
@@ -18,8 +18,9 @@ test "a made-up tablet's directions have the same number of letters, to within t
   slab = each(Slab { columns: 24, rows: 6 }, Slab { columns: 14, rows: 10 })
   var rng = random.new(seed)
   practiced = rng.sample("ABCDEFGHIJKLMNOPQRSTUVWXYZ".char_list(), rng.below(4))
-  var text = compose(slab, practiced, edit rng), letters = [0, 0]
-  tablet = Tablet.carve(edit text, slab, :mirrored, Priorities { practiced }, edit rng)
+  text = compose(slab, practiced, edit rng)
+  var letters = [0, 0]
+  tablet = Tablet.carve(text, slab, :mirrored, Priorities { practiced }, edit rng)
   for line in 0..tablet.lines.size {
     letters[line % 2] += tablet.row(line).count(spot => spot.sign is 'A'..='Z')
   }
@@ -51,10 +52,10 @@ test "any three letters are all on a made-up tablet, and flipped both ways if th
   for second in first + 1..26 {
     for third in second + 1..26 {
       practiced: List<Char> = [letters[first], letters[second], letters[third]]
-      var text = compose(slab, practiced, edit rng)
+      text = compose(slab, practiced, edit rng)
       priorities = Priorities { practiced, hardly_noticed: ['E', 'R'] }
-      tablet = Tablet.carve(edit text, slab, :mirrored, priorities, edit rng)
-      expect text.is_empty() and tablet.lines.size == slab.rows
+      tablet = Tablet.carve(text, slab, :mirrored, priorities, edit rng)
+      expect tablet.lines.flatten() == text and tablet.lines.size == slab.rows
       for letter in practiced {
         expect tablet.lines.flatten().has(letter)
         expect tablet.pairs.any(pair => pair.forward.sign == letter and pair.back.sign == letter)

@@ -33,25 +33,25 @@ pub type Tablet {
   claim match_where_possible(@pairs, @lines)
   claim put_first(@pairs, @priorities.practiced + @priorities.hardly_noticed, @lines)
 
-// Carves the start of `text`, and leaves in it what's left for the next tablet.
+// Carves as much of the start of `text` as fits.
 pub fn Tablet.carve(
-  edit text: List<Char>,
+  text: [Char],
   slab: Slab,
   return_way: ReturnWay,
   priorities: Priorities,
   edit rng: Rng,
 ) -> Tablet {
-  claim joined(result.lines) + text == old text
-  claim (old text).is_empty() or text.size < (old text).size
+  claim text.starts_with(joined(result.lines))
+  claim text.is_empty() or not joined(result.lines).is_empty()
   claim result.pairs.size > 0 or leave_no_room([], result.lines)
   claim result.return_way == return_way
   claim result.priorities == priorities
   claim result.lines.size <= slab.rows + 1
   claim every line in result.lines { 1 <= line.size <= slab.columns }
-  claim if lay_out(old text, slab).size <= slab.rows { result.lines == lay_out(old text, slab) }
+  claim if lay_out(text, slab).size <= slab.rows { result.lines == lay_out(text, slab) }
 
   // Without a return line there would be nothing to find, and every text would be refused.
-  claim (old text).size <= 8 or result.lines.size >= 2
+  claim text.size <= 8 or result.lines.size >= 2
 
   // Only a few letters are flipped, and fewer still only if no more can be paired.
   spec few = max(1, result.lines.sum(line => line.size) / 30)
@@ -63,7 +63,7 @@ pub fn Tablet.carve(
     result.pairs.size > 0
   }
 
-  lines = take_lines(edit text, slab)
+  lines = first_lines(text, slab)
   pairs = targets.choose(lines, pairs_wanted(lines), priorities, edit rng)
   tablet = Tablet { lines, pairs, return_way, priorities }
   proof flippable_letters_make_room(tablet)
@@ -92,15 +92,14 @@ pub fn lay_out(text: [Char], slab: Slab) -> List<Line> {
   wrap(text, min(slab.columns, max(fewest_columns, text.size * 2 / 3)))
 }
 
-fn take_lines(edit text: List<Char>, slab: Slab) -> List<Line> {
-  claim joined(result) + text == old text
-  claim (old text).is_empty() or text.size < (old text).size
+fn first_lines(text: [Char], slab: Slab) -> List<Line> {
+  claim text.starts_with(joined(result))
+  claim text.is_empty() or not joined(result).is_empty()
 
   var lines = lay_out(text, slab)
 
   // One line too many is squeezed in, since by itself it would have no line to be paired with.
-  rows = if lines.size <= slab.rows + 1 { lines.size } else { slab.rows }
-  text = lines.split_off(rows).flatten()
+  if lines.size > slab.rows + 1 { lines.truncate(slab.rows) }
   lines
 }
 

@@ -1,5 +1,6 @@
 import ./accept { to_text }
 import ./helpers { carved }
+import ./passage { Passage }
 
 const wide = Slab { columns: 24, rows: 6 }
 const flippable = "BCDEFGJKLNPQRSZ".char_list()
@@ -19,8 +20,8 @@ test "every other line runs the tablet's return way" {
 }
 
 test "a text that would fit on one line still gets a return line" {
-  var text = "HELLO OLD FRIEND".char_list(), rng = random.new(1)
-  tablet = Tablet.carve(edit text, wide, :mirrored, Priorities {}, edit rng)
+  var rng = random.new(1)
+  tablet = Tablet.carve("HELLO OLD FRIEND".char_list(), wide, :mirrored, Priorities {}, edit rng)
   expect rows(tablet) == ["HELLO OLD ", "DNEIRF"]
   expect tablet.pairs.size == 1
 }
@@ -58,10 +59,11 @@ test "any text is carved whole, on tablets that treat both directions alike" (
   var rng = random.new(seed)
   choices = picks.map(pick => "  AOT7.BEEJLNQRSZ".char_list()[pick % 17]) + ['E']
   whole = List.filled_by(rng.below(300), _ => choices[rng.below(choices.size)])
-  var text = copy whole, read_back = ""
-  while not text.is_empty() {
+  var text = Passage { signs: whole }, read_back = ""
+  while not text.signs.is_empty() {
     tablet =
-      Tablet.carve(edit text, wide, :inverted, Priorities { hardly_noticed: ['Q'] }, edit rng)
+      Tablet.carve(text.signs, wide, :inverted, Priorities { hardly_noticed: ['Q'] }, edit rng)
+    text = text.after(tablet.lines)
     check_targets(tablet)
     for line, row in rows(tablet) {
       read_back += if line % 2 == 0 { row } else { to_text(row.char_list().reversed()) }
@@ -76,8 +78,8 @@ test "whatever is practiced, a tablet has as many targets, and treats both direc
 ) {
   var rng = random.new(seed)
   signs = rng.sample("  AOT7.BEEJLNQRSZ".char_list(), 1 + rng.below(17))
-  var text = List.filled_by(1 + rng.below(150), _ => signs[rng.below(signs.size)])
+  text = List.filled_by(1 + rng.below(150), _ => signs[rng.below(signs.size)])
   practiced = rng.sample("ABEJQZ".char_list(), 1 + rng.below(3))
   priorities = Priorities { practiced, hardly_noticed: ['Q'] }
-  check_targets(Tablet.carve(edit text, wide, :mirrored, priorities, edit rng))
+  check_targets(Tablet.carve(text, wide, :mirrored, priorities, edit rng))
 }

@@ -35,14 +35,14 @@ pub fn appears_in(word: [Char], signs: [Char]) -> Bool {
 fn is_punctuation(sign: Char) -> Bool { not (sign == ' ' or is_letter(sign) or sign.is_digit()) }
 
 // Whether a letter just after these signs would belong to a word that has already begun.
-pub fn ends_mid_word(signs: [Char], starts_mid_word: Bool) -> Bool {
-  last = signs.last_where(sign => not is_punctuation(sign)) else return starts_mid_word
+pub fn ends_mid_word(signs: [Char], cuts: Cuts = Cuts {}) -> Bool {
+  last = signs.last_where(sign => not is_punctuation(sign)) else return cuts.at_start
   last != ' '
 }
 
 // Whether a letter just before these signs would belong to a word that isn't over.
-pub fn carries_on_word(signs: [Char], is_carried_on: Bool) -> Bool {
-  first = signs.first_where(sign => not is_punctuation(sign)) else return is_carried_on
+pub fn carries_on_word(signs: [Char], cuts: Cuts = Cuts {}) -> Bool {
+  first = signs.first_where(sign => not is_punctuation(sign)) else return cuts.at_end
   first != ' '
 }
 
@@ -52,9 +52,9 @@ pub fn whole_words(signs: [Char], cuts: Cuts) -> List<Word> {
 
   var words = List<Word>()
   for start, sign in signs {
-    if not is_letter(sign) or ends_mid_word(signs[..start], cuts.at_start) { continue }
+    if not is_letter(sign) or ends_mid_word(signs[..start], cuts) { continue }
     end = start + (signs[start..].find_where(next => not is_letter(next)) else signs.size - start)
-    if can_be_offered(signs[start..end]) and not carries_on_word(signs[end..], cuts.at_end) {
+    if can_be_offered(signs[start..end]) and not carries_on_word(signs[end..], cuts) {
       words.push(signs[start..end].list())
     }
   }
@@ -100,8 +100,8 @@ pub fn askable(lines: [Line], cuts: Cuts, side: Side) -> List<Word> {
   for number, line in lines {
     if side_of(number) != side { continue }
     line_cuts = Cuts {
-      at_start: ends_mid_word(lines[..number].flatten(), cuts.at_start),
-      at_end: carries_on_word(lines[number + 1..].flatten(), cuts.at_end),
+      at_start: ends_mid_word(lines[..number].flatten(), cuts),
+      at_end: carries_on_word(lines[number + 1..].flatten(), cuts),
     }
 
     for word in whole_words(line, line_cuts) {

@@ -60,8 +60,8 @@ test "the words that can be asked are those of a slow reading, wherever the line
     texts = List.filled_by(3 + rng.below(5), _ => rng.sample(pieces, Size(rng.below(6))).join(""))
     lines = texts.map(text => text.char_list())
     cuts = Cuts {
-      at_start: ends_mid_word(lines[0], false),
-      at_end: carries_on_word(lines[lines.size - 1], false),
+      at_start: ends_mid_word(lines[0]),
+      at_end: carries_on_word(lines[lines.size - 1]),
     }
 
     for side in Side.all {

@@ -23,7 +23,8 @@ task keep_draft {
 fn carve_draft() -> Bool {
   // All of the accepted text is on the new tablet, or waiting for a later one.
   claim if result {
-    joined(game.current.tablet.lines) + game.uncarved == accept(old @draft).signs
+    game.own_text.signs == accept(old @draft).signs
+      and game.own_text.signs.starts_with(joined(game.current.tablet.lines))
   }
 
   // No text is carved again with the next, and one that's refused is left to be mended.
