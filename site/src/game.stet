@@ -10,6 +10,7 @@ import ./rules/practice { Priorities }
 import ./rules/questions { Place }
 import ./rules/round { Round }
 import ./rules/sentences
+import ./rules/shapes { Direction }
 import ./rules/tablet { ReturnWay, Slab, Tablet }
 import ./rules/targets { Spot }
 import ./rules/wrap { joined }
@@ -20,6 +21,8 @@ live priorities = Priorities {
   practiced: my_letters.practiced,
   hardly_noticed: progress.hardly_noticed,
 }
+
+live must_be_mirrored = progress.scores.size < history.tablets_before_inverted
 
 // The player's own text, from the start of the tablet in play. It's empty if that one is made up.
 pub var own_text = bookmark.unread()
@@ -33,11 +36,6 @@ pub var current = new_round(@own_text, history.next_way(progress.scores))
 
 // A tap or an arrow shows that the player is there, even if it changes nothing.
 var moves = 0
-
-// Another tab may erase the progress after this one's way was chosen.
-live is_inverted_too_soon = @current.phase == :ready
-  and @current.tablet.return_way == :inverted
-  and progress.scores.size < history.tablets_before_inverted
 
 // Whatever led to it, here or in another tab, none of the first three tablets waits upside down.
 tested claim if @current.phase == :ready and progress.scores.size < 3 {
@@ -164,46 +162,44 @@ pub fn use_own_text(take signs: List<Char>) -> Bool {
   true
 }
 
-// Brings a tablet that hasn't been started up to date with the player's letters, and with those
-// that they hardly notice.
-fn follow_letters() {
-  claim if old @current.phase == :ready {
+// While a tablet waits, the player may type other letters, and another tab may change or erase
+// their progress.
+fn update_waiting_tablet() {
+  spec before = old @current
+  spec is_among_first = old progress.scores.size < 3
+  claim if before.phase == :ready {
     @current.phase == :ready
       and @current.tablet.priorities.practiced == old my_letters.practiced
       and @current.tablet.priorities.hardly_noticed == old progress.hardly_noticed
+      and @current.tablet.return_way
+        == if is_among_first { Direction.mirrored } else { before.tablet.return_way }
   } else {
-    identical(@current, old @current)
+    identical(@current, before)
   }
-
-  claim @current.tablet.return_way == old @current.tablet.return_way
 
   // None of the player's own text is skipped or repeated.
   claim @own_text == old @own_text
-  claim if @is_own_text { @current.tablet.lines == old @current.tablet.lines }
+  claim if @is_own_text { @current.tablet.lines == before.tablet.lines }
 
-  if @current.phase != :ready or @current.tablet.priorities == @priorities { return }
+  // With the same letters, it can only be turned, and only if it's among the first three.
+  claim if before.tablet.priorities == old @priorities {
+    @current.tablet.lines == before.tablet.lines
+      and @current.tablet.pairs == before.tablet.pairs
+      and @current.questions == before.questions
+      and (is_among_first or identical(@current, before))
+  }
+
+  if @current.phase != :ready { return }
+  if @current.tablet.return_way == :inverted and @must_be_mirrored {
+    @current = Round(@current.tablet.mirrored(), @current.questions)
+  }
+
+  if @current.tablet.priorities == @priorities { return }
   if @is_own_text {
     var rng = fresh_rng()
-    tablet = @current.tablet.retargeted(@priorities, edit rng)
-    @current = Round(tablet, @current.questions)
+    @current = Round(@current.tablet.retargeted(@priorities, edit rng), @current.questions)
   } else {
     @current = made_up_round(@current.tablet.return_way)
-  }
-}
-
-fn follow_progress() {
-  claim if old @current.phase == :ready and old progress.scores.size < 3 {
-    @current.phase == :ready and @current.tablet.return_way == :mirrored
-  } else {
-    identical(@current, old @current)
-  }
-
-  claim @current.tablet.lines == old @current.tablet.lines and @own_text == old @own_text
-  claim @current.tablet.pairs == old @current.tablet.pairs
-  claim @current.questions == old @current.questions
-
-  if @is_inverted_too_soon {
-    @current = Round(@current.tablet.mirrored(), @current.questions)
   }
 }
 
@@ -245,17 +241,12 @@ pub fn answer(place: Place?) {
   if @current.answer(place) { progress.add(@current.score()) }
 }
 
-// Another tab may change these.
-task watch_letters {
-  restart on @priorities
+// A new tablet is watched too, since it may take its way from one that was started before an erase.
+task watch_waiting_tablet {
+  run while @current.phase == :ready
+  restart on @priorities, @must_be_mirrored, @current.tablet.return_way
 
-  follow_letters()
-}
-
-task watch_progress {
-  run while @is_inverted_too_soon
-
-  follow_progress()
+  update_waiting_tablet()
 }
 
 task move_bookmark {
