@@ -2,7 +2,7 @@
 import json { Json }
 import ./shapes { Direction, lopsided_letters }
 import ./tablet { ReturnWay }
-import ./tally { Tally, is_speed_of, is_total, percent, total }
+import ./tally { Speed, Tally, is_speed_of, is_total, percent, total }
 import ./targets { Side, runs_forward }
 
 part proofs/history
@@ -65,8 +65,9 @@ spec fn tallies_that_count(scores: [Score], direction: Direction) -> [Tally] {
   scores.map(score => score.going(direction)).filter(tally => tally.wrong_answers == 0)
 }
 
-pub fn counted_speed(scores: [Score], direction: Direction) -> Int? {
-  claim is_speed_of(result, tallies_that_count(scores, direction))
+pub fn counted_speed(scores: [Score], direction: Direction) -> Speed? {
+  claim is_speed_of(result?.letters_a_minute, tallies_that_count(scores, direction))
+  claim if result is some(speed) { not speed.is_unconfirmed }
 
   total(counted(scores, direction)).speed()
 }
@@ -112,7 +113,7 @@ pub fn headline(scores: [Score]) -> Headline {
 fn pooled_speed(timed: [Tally]) -> Int {
   claim is_speed_of(result, timed)
 
-  total(timed).speed() else panic("each of these has a speed")
+  total(timed).speed()?.letters_a_minute else panic("each of these has a speed")
 }
 
 // The speed bars and the headline's figures go by the tallies that count. However fast a direction

@@ -37,7 +37,7 @@ test "the headline gives one speed until six count, and then compares three with
   expect headline(scores[..6]) == :speed(45)
   expect headline(scores[..7]) == :change(36, 90)
   expect headline(scores) == :change(36, 150)
-  expect counted_speed(scores[..7], :mirrored) == 51
+  expect counted_speed(scores[..7], :mirrored)?.letters_a_minute == 51
 }
 
 test "only a mirrored speed that counts is one of the headline's six" {

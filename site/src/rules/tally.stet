@@ -16,6 +16,9 @@ pub data Tally {
 
 pub Tally is Json
 
+// An unconfirmed speed doesn't count, since its lines may not have been read.
+pub data Speed { letters_a_minute: Int, is_unconfirmed: Bool }
+
 pub spec fn is_total(whole: Tally, parts: [Tally]) -> Bool {
   whole.letters == parts.sum(part => Int(part.letters))
     and whole.ms == parts.sum(part => Int(part.ms))
@@ -42,9 +45,6 @@ pub fn Tally.targets(self) -> Int { @found.size + @missed.size }
 
 pub fn Tally.questions(self) -> Int { @right_answers + @wrong_answers }
 
-// Whether there's a speed here that doesn't count, since the lines may not have been read.
-pub fn Tally.is_unconfirmed(self) -> Bool { @wrong_answers > 0 and @speed() is not none }
-
 // Whether no whole number is closer to `top / bottom`.
 pub spec fn is_nearest(number: Int, top: Int, bottom: Int) -> Bool {
   2 * (number * bottom - top).abs() <= bottom
@@ -60,12 +60,17 @@ pub spec fn is_speed_of(speed: Int?, tallies: [Tally]) -> Bool {
   }
 }
 
-// In letters a minute, or none if no letter was timed.
-pub fn Tally.speed(self) -> Int? {
+// This is none if no letter was timed.
+pub fn Tally.speed(self) -> Speed? {
   claim (result is none) == (@letters == 0 or @ms == 0)
-  claim if result is some(speed) { is_nearest(speed, @letters * 60_000, @ms) }
+  claim if result is some(speed) {
+    is_nearest(speed.letters_a_minute, @letters * 60_000, @ms)
+      and speed.is_unconfirmed == (@wrong_answers > 0)
+  }
 
-  if @letters == 0 { none } else { rounded_ratio(@letters * 60_000, @ms) }
+  if @letters == 0 { return none }
+  letters_a_minute = try rounded_ratio(@letters * 60_000, @ms)
+  Speed { letters_a_minute, is_unconfirmed: @wrong_answers > 0 }
 }
 
 pub fn Tally.percent_missed(self) -> Int? {
@@ -81,8 +86,9 @@ pub fn Tally.percent_missed(self) -> Int? {
 pub fn Tally.pace_against(self, other: Tally) -> Int? {
   claim if @wrong_answers > 0 or other.wrong_answers > 0 { result is none }
 
-  if @is_unconfirmed() or other.is_unconfirmed() { return none }
-  percent(try @speed(), try other.speed())
+  (speed, other_speed) = (try @speed(), try other.speed())
+  if speed.is_unconfirmed or other_speed.is_unconfirmed { return none }
+  percent(speed.letters_a_minute, other_speed.letters_a_minute)
 }
 
 pub fn percent(part: Int, whole: Int) -> Int? { rounded_ratio(part * 100, whole) }

@@ -6,21 +6,19 @@ import ../game
 import ../my_letters
 import ../progress
 import ../rules/history { Score }
-import ../rules/tally { total }
-import ./figures { Unconfirmed, or_dash, out_of }
+import ../rules/tally { Speed, total }
+import ./figures { SpeedFigure, out_of }
 
 pub data Entry {
   number: Int,
   return_way: Text,
-  forward_speed: Int?,
-  return_speed: Int?,
+  forward_speed: Speed?,
+  return_speed: Speed?,
   found: Int,
   missed: Int,
   false_taps: Int,
   right_answers: Int?,
   questions: Int,
-  is_forward_unconfirmed: Bool,
-  is_return_unconfirmed: Bool,
 }
 
 pub Entry is fields.Fields
@@ -37,8 +35,6 @@ fn entry(number: Int, score: Score) -> Entry {
     false_taps: all.false_taps,
     right_answers: if all.questions() > 0 { all.right_answers } else { none },
     questions: all.questions(),
-    is_forward_unconfirmed: score.forward.is_unconfirmed(),
-    is_return_unconfirmed: score.back.is_unconfirmed(),
   }
 }
 
@@ -58,8 +54,8 @@ pub view Ledger() {
   live columns = [
     data_table.column("number", "Tablet"),
     data_table.column("return_way", "Return lines"),
-    data_table.column("forward_speed", "Forward speed", numeric: true),
-    data_table.column("return_speed", "Return speed", numeric: true),
+    data_table.column("forward_speed.letters_a_minute", "Forward speed", numeric: true),
+    data_table.column("return_speed.letters_a_minute", "Return speed", numeric: true),
     data_table.column("found", "Found", numeric: true),
     data_table.column("missed", "Missed", numeric: true),
     data_table.column("false_taps", "False taps", numeric: true),
@@ -74,24 +70,12 @@ pub view Ledger() {
   <data_table.Table table={@table} label="Every tablet" class="ledger">
     view cell(row, field) {
       match field {
-        "forward_speed" => <Speed
-          speed={row.forward_speed}
-          is_unconfirmed={row.is_forward_unconfirmed}
-        />
-        "return_speed" => <Speed
-          speed={row.return_speed}
-          is_unconfirmed={row.is_return_unconfirmed}
-        />
+        "forward_speed.letters_a_minute" => <span><SpeedFigure speed={row.forward_speed}/></span>
+        "return_speed.letters_a_minute" => <span><SpeedFigure speed={row.return_speed}/></span>
         "right_answers" => "{out_of(row.right_answers else 0, row.questions)}"
         else => "{@table.cell_text(row, field)}"
       }
     }
   </data_table.Table>
   if @table.page_count > 1 { <data_table.Footer table={@table}/> }
-}
-
-view Speed(speed: Int?, is_unconfirmed: Bool) {
-  <span>
-    {or_dash(speed)} if is_unconfirmed { <Unconfirmed/> }
-  </span>
 }

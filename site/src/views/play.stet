@@ -2,7 +2,7 @@ import widgets/shortcuts
 import ../game
 import ../keys
 import ./field { Field }
-import ./figures { Bar, Bars, or_dash }
+import ./figures { SpeedBar, SpeedBars }
 import ./question { QuestionCard }
 import ./result { Result }
 import ./signpost { Signpost }
@@ -65,20 +65,12 @@ view Guide() {
 }
 
 view LineSpeeds() {
-  live speeds = game.current.tallies().map(tally => tally.speed())
-  live fastest = @speeds.filter_map(speed => speed).max() else 0
+  live tallies = game.current.tallies()
+  live bars = List.filled_by(@tallies.size, line => {
+    direction = game.current.tablet.direction(line)
+    arrow = if direction == :forward { "→" } else { "←" }
+    SpeedBar { label: "Line {line + 1} {arrow}", direction, speed: @tallies[line].speed() }
+  })
 
-  <Bars name="line-speeds" title="Speed" unit="letters a minute">
-    for line, speed in @speeds key line {
-      direction = game.current.tablet.direction(line)
-      arrow = if direction == :forward { "→" } else { "←" }
-      <Bar
-        label="Line {line + 1} {arrow}"
-        direction={direction}
-        amount={speed}
-        most={@fastest}
-        figure={or_dash(speed)}
-      />
-    }
-  </Bars>
+  <SpeedBars name="line-speeds" bars={@bars}/>
 }

@@ -1,7 +1,7 @@
 // The progress screen.
 import ../progress
 import ../rules/history { Score }
-import ./figures { Comparison }
+import ./figures { ProgressBars }
 import ./glyph { Inscription }
 import ./ledger { Ledger }
 import ./letters { Letters }
@@ -30,7 +30,7 @@ pub view Report(on.play) {
       }
     </hgroup>
     <div class="panel beside"><Trend scores={progress.recent} first_number={@older + 1}/></div>
-    <div class="panel beside"><Comparison scores={progress.recent}/></div>
+    <div class="panel beside"><ProgressBars scores={progress.recent}/></div>
     <section class="panel"><Letters/></section>
     <section class="panel"><Ledger/></section>
   </div>

@@ -6,7 +6,7 @@ import ../rules/history { other_way, tablets_before_inverted }
 import ../rules/shapes { Direction }
 import ../rules/tally { total }
 import ../rules/targets { Side }
-import ./figures { Comparison }
+import ./figures { ResultBars }
 
 pub view Result() {
   live score = game.current.score()
@@ -47,7 +47,7 @@ pub view Result() {
       </button>
     }
   </div>
-  <Comparison scores={[@score]} is_result={true}/>
+  <ResultBars score={@score}/>
 }
 
 view MissedWords(side: Side, direction: Direction) {

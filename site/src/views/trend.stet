@@ -2,17 +2,16 @@
 // it can fill any width without stretching its text.
 import ../rules/history { Score, directions }
 import ../rules/shapes { Direction }
+import ../rules/tally { Speed }
 
 const steps = 4
 
-data Dot { key index: Int, speed: Int, is_unconfirmed: Bool }
+data Dot { key index: Int, speed: Speed }
 
 fn dots(scores: [Score], direction: Direction) -> List<Dot> {
   var found = List<Dot>()
   for index, score in scores {
-    tally = score.going(direction)
-    speed = tally.speed() else continue
-    found.push(Dot { index, speed, is_unconfirmed: tally.is_unconfirmed() })
+    if score.going(direction).speed() is some(speed) { found.push(Dot { index, speed }) }
   }
 
   found
@@ -25,15 +24,15 @@ fn down(speed: Int, top: Int) -> Text { as_percent(1.0 - F64(speed) / F64(top)) 
 fn as_percent(fraction: F64) -> Text { "{(fraction * 100.0).to_fixed(1)}%" }
 
 // The scale ends on a whole hundred, so that its steps are round numbers.
-fn top_of_scale(scores: [Score]) -> Int {
-  speeds = Direction.all.flat_map(direction => dots(scores, direction)).map(dot => dot.speed)
-  (speeds.max() else 0) / 100 * 100 + 100
+fn top_of_scale(speeds: [Speed]) -> Int {
+  (speeds.map(speed => speed.letters_a_minute).max() else 0) / 100 * 100 + 100
 }
 
 // `first_number` is the number of the first of these tablets.
 pub view Trend(scores: [Score], first_number: Int) {
-  live top = top_of_scale(scores)
-  live has_hollow_dot = scores.any(it => it.forward.is_unconfirmed() or it.back.is_unconfirmed())
+  live speeds = scores.flat_map(score => [score.forward, score.back]).filter_map(it => it.speed())
+  live top = top_of_scale(@speeds)
+  live has_hollow_dot = @speeds.any(speed => speed.is_unconfirmed)
 
   <section class="trend">
     <header>
@@ -65,22 +64,24 @@ pub view Trend(scores: [Score], first_number: Int) {
 
 view Series(scores: [Score], direction: Direction, top: Int) {
   live all = dots(scores, direction)
-  live solid = @all.filter(dot => not dot.is_unconfirmed)
+  live solid = @all.filter(dot => not dot.speed.is_unconfirmed)
 
   <g class="series {direction.name}">
     for i, dot in @solid {
       before = @solid[max(i - 1, 0)]
-      (x, y) = (across(dot.index, scores.size), down(dot.speed, top))
-      <line x1={across(before.index, scores.size)} y1={down(before.speed, top)} x2={x} y2={y}/>
-      <circle cx={x} cy={y} r="4.5" data-tip="{direction.label}: {dot.speed}"/>
+      (speed, speed_before) = (dot.speed.letters_a_minute, before.speed.letters_a_minute)
+      (x, y) = (across(dot.index, scores.size), down(speed, top))
+      <line x1={across(before.index, scores.size)} y1={down(speed_before, top)} x2={x} y2={y}/>
+      <circle cx={x} cy={y} r="4.5" data-tip="{direction.label}: {speed}"/>
     }
-    for dot in @all.filter(dot => dot.is_unconfirmed) {
+    for dot in @all.filter(dot => dot.speed.is_unconfirmed) {
+      speed = dot.speed.letters_a_minute
       <circle
         class="hollow"
         cx={across(dot.index, scores.size)}
-        cy={down(dot.speed, top)}
+        cy={down(speed, top)}
         r="4.5"
-        data-tip="{direction.label}: {dot.speed}, unconfirmed"
+        data-tip="{direction.label}: {speed}, unconfirmed"
       />
     }
   </g>
