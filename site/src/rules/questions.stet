@@ -10,6 +10,8 @@ import ./words {
 }
 import ./wrap { joined }
 
+part proofs/questions
+
 const most_each_way = 2
 const choices_offered = 4
 
@@ -102,33 +104,34 @@ fn draw(
   own = unseen(spare, carved, last_played, edit rng)
   everyday = unseen(everyday_words, carved, last_played, edit rng)
   asked = right_words(lines, cuts, last_played, edit rng)
+  questions = with_choices(asked, own, everyday, edit rng)
+  proof same_words_are_asked(questions, asked)
+  questions
+}
+
+// A question on each of these words. No wrong choice is offered twice.
+fn with_choices(
+  asked: [RightWord],
+  own: [Word],
+  everyday: [Word],
+  edit rng: Rng,
+) -> List<Question> {
+  proved require asked.all_distinct(right => right.word)
+  proved require every right in asked { not own.has(right.word) and not everyday.has(right.word) }
+  claim result.map(question => question.right) == asked and share_no_word(result)
+  claim every question in result { question.takes_wrong_choices_from(own, everyday) }
+
   var questions = List<Question>(), offered = List<Word>()
   for at, right in asked {
-    invariant questions.map(question => question.right) == asked[..at]
-    invariant every question in questions { question.is_fair(lines) }
-
-    // A wrong choice is in `offered`, and a right one is on the tablet, so neither comes again.
-    invariant share_no_word(questions)
-    invariant asked_going(questions, :forward) == asked[..at].count(it => it.side == :forward)
+    invariant questions.map(question => question.right) == asked[..at] and share_no_word(questions)
     invariant every question in questions {
-      every choice in question.choices {
-        choice == question.right.word or (offered.has(choice) and not is_in(choice, last_played))
+      question.takes_wrong_choices_from(own, everyday) and every choice in question.choices {
+        choice == question.right.word or offered.has(choice)
       }
     }
 
-    proof a_lines_word_is_on_the_tablet(right.word, lines, right.side)
     choices = choices_for(right.word, own, everyday, edit offered, edit rng)
-    prove every question in questions { question.right.word != right.word }
-    prove every question in questions {
-      every choice in question.choices { not choices.has(choice) }
-    }
-
     questions.push(Question { right, choices })
-  }
-
-  prove every question in questions { asked.has(question.right) }
-  prove every it in asked {
-    any question in questions { question.right.word == it.word }
   }
 
   questions
@@ -142,8 +145,11 @@ fn right_words(lines: [Line], cuts: Cuts, last_played: [Char], edit rng: Rng) ->
   claim result.all_distinct(it => it.word)
   claim every it in result {
     can_be_offered(it.word)
+      and is_in(it.word, joined(lines))
       and appears_going(it.word, lines, it.side)
       and not appears_going(it.word, lines, it.side.other())
+  } by {
+    a_lines_word_is_on_the_tablet(it.word, lines, it.side)
   }
 
   claim every it in result {
