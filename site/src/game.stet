@@ -17,11 +17,6 @@ import ./rules/wrap { joined }
 
 const idle_limit = 1m
 
-live priorities = Priorities {
-  practiced: my_letters.practiced,
-  hardly_noticed: progress.hardly_noticed,
-}
-
 live must_be_mirrored = progress.scores.size < history.tablets_before_inverted
 
 // The player's own text, from the start of the tablet in play. It's empty if that one is made up.
@@ -32,7 +27,7 @@ pub live is_own_text = not @own_text.signs.is_empty()
 // questions offer none as a wrong choice, and ask about one only for want of any other.
 var last_played = List<Char>()
 
-pub var current = new_round(@own_text, history.next_way(progress.scores))
+pub var current = new_round(@own_text, history.next_way(progress.scores), priorities())
 
 // A tap or an arrow shows that the player is there, even if it changes nothing.
 var moves = 0
@@ -54,20 +49,23 @@ fn now() -> Int { Clock.monotonic_micros() / 1000 }
 
 fn fresh_rng() -> random.Rng { random.new(Random.below(1 << 48)) }
 
-fn carve(text: [Char], stone: Slab, way: ReturnWay) -> Tablet {
-  var rng = fresh_rng()
-  Tablet.carve(text, stone, way, @priorities, edit rng)
+fn priorities() -> Priorities {
+  Priorities { practiced: my_letters.practiced, hardly_noticed: progress.hardly_noticed }
 }
 
-fn made_up_round(way: ReturnWay) -> Round {
-  claim result.phase == :ready and result.tablet.return_way == way
-  claim result.tablet.priorities.practiced == old my_letters.practiced
-  claim result.tablet.priorities.hardly_noticed == old progress.hardly_noticed
+fn carve(text: [Char], stone: Slab, way: ReturnWay, letters: Priorities) -> Tablet {
+  var rng = fresh_rng()
+  Tablet.carve(text, stone, way, letters, edit rng)
+}
+
+fn made_up_round(way: ReturnWay, letters: Priorities) -> Round {
+  claim result.phase == :ready
+  claim result.tablet.return_way == way and result.tablet.priorities == letters
   claim sentences.are_balanced(result.tablet.lines)
 
   stone = slab()
   var rng = fresh_rng()
-  tablet = carve(sentences.compose(stone, @priorities.practiced, edit rng), stone, way)
+  tablet = carve(sentences.compose(stone, letters.practiced, edit rng), stone, way, letters)
   Round(tablet, questions.for_made_up(tablet.lines, @last_played, edit rng))
 }
 
@@ -77,21 +75,21 @@ fn own_round(tablet: Tablet, text: Passage) -> Round {
 }
 
 // The start of this text, or made-up sentences if it's empty.
-fn new_round(text: Passage, way: ReturnWay) -> Round {
-  claim result.tablet.return_way == way
-  claim result.tablet.priorities.practiced == old my_letters.practiced
-  claim result.tablet.priorities.hardly_noticed == old progress.hardly_noticed
+fn new_round(text: Passage, way: ReturnWay, letters: Priorities) -> Round {
+  claim result.tablet.return_way == way and result.tablet.priorities == letters
   claim if text.signs.is_empty() {
     sentences.are_balanced(result.tablet.lines)
   } else {
     text.signs.starts_with(joined(result.tablet.lines))
   }
 
-  if text.signs.is_empty() {
-    made_up_round(way)
-  } else {
-    own_round(carve(text.signs, slab(), way), text)
-  }
+  if text.signs.is_empty() { return made_up_round(way, letters) }
+  own_round(carve(text.signs, slab(), way, letters), text)
+}
+
+fn set_out(take text: Passage, way: ReturnWay) {
+  @current = new_round(text, way, priorities())
+  @own_text = text
 }
 
 // The part of the player's own text that's waiting for later tablets.
@@ -125,8 +123,7 @@ pub fn next_tablet(way: ReturnWay) {
     sentences.are_balanced(@current.tablet.lines)
   }
 
-  @own_text = uncarved()
-  @current = new_round(@own_text, way)
+  set_out(uncarved(), way)
 }
 
 // Returns false, and keeps the tablet in play, if the text's first tablet would have no targets.
@@ -134,19 +131,16 @@ pub fn use_own_text(take signs: List<Char>) -> Bool {
   claim last Tablet.carve returned first and result == (first.pairs.size > 0)
   claim if result {
     @own_text.signs == old signs
+      and not @own_text.signs.is_empty()
       and @own_text.signs.starts_with(joined(@current.tablet.lines))
       and @current.tablet.pairs.size > 0
   } else {
     identical(@current, old @current) and @own_text == old @own_text
   }
 
-  claim @is_own_text == (result or old @is_own_text)
   claim if result {
     @current.tablet.priorities.practiced == old my_letters.practiced
-  }
-
-  claim if result {
-    @current.tablet.priorities.hardly_noticed == old progress.hardly_noticed
+      and @current.tablet.priorities.hardly_noticed == old progress.hardly_noticed
   }
 
   way = if @current.phase == :finished {
@@ -155,7 +149,7 @@ pub fn use_own_text(take signs: List<Char>) -> Bool {
     @current.tablet.return_way
   }
 
-  first = carve(signs, slab(), way)
+  first = carve(signs, slab(), way, priorities())
   if first.pairs.is_empty() { return false }
   @own_text = Passage { signs }
   @current = own_round(first, @own_text)
@@ -182,7 +176,7 @@ fn update_waiting_tablet() {
   claim if @is_own_text { @current.tablet.lines == before.tablet.lines }
 
   // With the same letters, it can only be turned, and only if it's among the first three.
-  claim if before.tablet.priorities == old @priorities {
+  claim if @current.tablet.priorities == before.tablet.priorities {
     @current.tablet.lines == before.tablet.lines
       and @current.tablet.pairs == before.tablet.pairs
       and @current.questions == before.questions
@@ -190,24 +184,24 @@ fn update_waiting_tablet() {
   }
 
   if @current.phase != :ready { return }
+  letters = priorities()
   if @current.tablet.return_way == :inverted and @must_be_mirrored {
     @current = Round(@current.tablet.mirrored(), @current.questions)
   }
 
-  if @current.tablet.priorities == @priorities { return }
+  if @current.tablet.priorities == letters { return }
   if @is_own_text {
     var rng = fresh_rng()
-    @current = Round(@current.tablet.retargeted(@priorities, edit rng), @current.questions)
+    @current = Round(@current.tablet.retargeted(letters, edit rng), @current.questions)
   } else {
-    @current = made_up_round(@current.tablet.return_way)
+    @current = made_up_round(@current.tablet.return_way, letters)
   }
 }
 
 pub fn drop_own_text() {
   claim @own_text.signs.is_empty() and not @is_own_text
 
-  @own_text = Passage {}
-  next_tablet(@current.tablet.return_way)
+  set_out(Passage {}, @current.tablet.return_way)
 }
 
 pub fn start_over() {
@@ -215,8 +209,7 @@ pub fn start_over() {
 
   progress.erase()
   my_letters.keep("")
-  @own_text = Passage {}
-  next_tablet(history.next_way([]))
+  set_out(Passage {}, history.next_way([]))
 }
 
 pub fn resume() {
@@ -244,7 +237,7 @@ pub fn answer(place: Place?) {
 // A new tablet is watched too, since it may take its way from one that was started before an erase.
 task watch_waiting_tablet {
   run while @current.phase == :ready
-  restart on @priorities, @must_be_mirrored, @current.tablet.return_way
+  restart on priorities(), @must_be_mirrored, @current.tablet.return_way
 
   update_waiting_tablet()
 }

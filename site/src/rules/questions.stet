@@ -140,22 +140,22 @@ fn with_choices(
 // The words to ask about, in a random order.
 fn right_words(lines: [Line], cuts: Cuts, last_played: [Char], edit rng: Rng) -> List<RightWord> {
   spec each_way = min(2, min(askable(lines, cuts, :forward).size, askable(lines, cuts, :back).size))
-  claim result.count(it => it.side == :forward) == each_way
-  claim result.count(it => it.side == :back) == each_way
-  claim result.all_distinct(it => it.word)
-  claim every it in result {
-    can_be_offered(it.word)
-      and is_in(it.word, joined(lines))
-      and appears_going(it.word, lines, it.side)
-      and not appears_going(it.word, lines, it.side.other())
+  claim result.count(right => right.side == :forward) == each_way
+  claim result.count(right => right.side == :back) == each_way
+  claim result.all_distinct(right => right.word)
+  claim every right in result {
+    can_be_offered(right.word)
+      and is_in(right.word, joined(lines))
+      and appears_going(right.word, lines, right.side)
+      and not appears_going(right.word, lines, right.side.other())
   } by {
-    a_lines_word_is_on_the_tablet(it.word, lines, it.side)
+    a_lines_word_is_on_the_tablet(right.word, lines, right.side)
   }
 
-  claim every it in result {
-    if is_in(it.word, last_played) {
-      every word in askable(lines, cuts, it.side) {
-        is_in(word, last_played) or result.has(RightWord { word, side: it.side })
+  claim every right in result {
+    if is_in(right.word, last_played) {
+      every word in askable(lines, cuts, right.side) {
+        is_in(word, last_played) or result.has(RightWord { word, side: right.side })
       }
     }
   }
@@ -167,10 +167,10 @@ fn right_words(lines: [Line], cuts: Cuts, last_played: [Char], edit rng: Rng) ->
   var words = forward.map(word => RightWord { word, side: :forward })
     + back.map(word => RightWord { word, side: :back })
   prove every word in forward { not back.has(word) }
-  prove words.all_distinct(it => it.word)
+  prove words.all_distinct(right => right.word)
   spec in_order = words
   rng.shuffle(edit words)
-  proof permutation_distinct(words, in_order, it => it.word)
+  proof permutation_distinct(words, in_order, right => right.word)
   proof permutation_has_same_items(words, in_order)
   words
 }
