@@ -123,6 +123,7 @@ fn with_choices(
 
   var questions = List<Question>(), offered = List<Word>()
   for at, right in asked {
+    // A wrong choice is in `offered`, and a right one is in neither source, so neither comes again.
     invariant questions.map(question => question.right) == asked[..at] and share_no_word(questions)
     invariant every question in questions {
       question.takes_wrong_choices_from(own, everyday) and every choice in question.choices {
@@ -140,15 +141,10 @@ fn with_choices(
 // The words to ask about, in a random order.
 fn right_words(lines: [Line], cuts: Cuts, last_played: [Char], edit rng: Rng) -> List<RightWord> {
   spec each_way = min(2, min(askable(lines, cuts, :forward).size, askable(lines, cuts, :back).size))
-  claim result.count(right => right.side == :forward) == each_way
-  claim result.count(right => right.side == :back) == each_way
+  claim words_going(result, :forward) == each_way
+  claim words_going(result, :back) == words_going(result, :forward)
   claim result.all_distinct(right => right.word)
-  claim every right in result {
-    can_be_offered(right.word)
-      and is_in(right.word, joined(lines))
-      and appears_going(right.word, lines, right.side)
-      and not appears_going(right.word, lines, right.side.other())
-  } by {
+  claim every right in result { right.can_be_asked(lines) } by {
     a_lines_word_is_on_the_tablet(right.word, lines, right.side)
   }
 
@@ -166,12 +162,10 @@ fn right_words(lines: [Line], cuts: Cuts, last_played: [Char], edit rng: Rng) ->
   back = some_of(askable_back, count, last_played, edit rng)
   var words = forward.map(word => RightWord { word, side: :forward })
     + back.map(word => RightWord { word, side: :back })
-  prove every word in forward { not back.has(word) }
   prove words.all_distinct(right => right.word)
   spec in_order = words
   rng.shuffle(edit words)
   proof permutation_distinct(words, in_order, right => right.word)
-  proof permutation_has_same_items(words, in_order)
   words
 }
 

@@ -3,7 +3,6 @@ import widgets/dialog
 import ../bookmark
 import ../game
 import ../rules/accept { Accepted, accept, to_text }
-import ../rules/wrap { joined }
 
 const most_named = 16
 
@@ -24,7 +23,7 @@ fn carve_draft() -> Bool {
   // All of the accepted text is on the new tablet, or waiting for a later one.
   claim if result {
     game.own_text.signs == accept(old @draft).signs
-      and game.own_text.signs.starts_with(joined(game.current.tablet.lines))
+      and game.own_text.signs.starts_with(game.current.tablet.lines.flatten())
   }
 
   // No text is carved again with the next, and one that's refused is left to be mended.

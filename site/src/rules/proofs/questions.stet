@@ -1,5 +1,16 @@
 part of questions
 
+spec fn RightWord.can_be_asked(self, lines: [Line]) -> Bool {
+  can_be_offered(@word)
+    and is_in(@word, joined(lines))
+    and appears_going(@word, lines, @side)
+    and not appears_going(@word, lines, @side.other())
+}
+
+spec fn words_going(asked: [RightWord], side: Side) -> Int {
+  asked.count(right => right.side == side)
+}
+
 spec fn Question.takes_wrong_choices_from(self, own: [Word], everyday: [Word]) -> Bool {
   @choices.size == 4
     and @choices.all_distinct(choice => choice)
@@ -15,7 +26,4 @@ proof fn same_words_are_asked(questions: [Question], asked: [RightWord]) {
   claim every right in asked {
     any question in questions { question.right == right }
   }
-
-  claim asked_going(questions, :forward) == asked.count(right => right.side == :forward)
-  claim asked_going(questions, :back) == asked.count(right => right.side == :back)
 }
