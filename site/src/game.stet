@@ -97,12 +97,9 @@ fn uncarved() -> Passage {
   if @is_own_text { @own_text.after(@current.tablet.lines) } else { Passage {} }
 }
 
-// The part that a reload would have to carve again.
-fn unread() -> Passage {
-  if @current.phase == :finished { uncarved() } else { @own_text }
-}
-
-pub fn has_text_left() -> Bool { not unread().signs.is_empty() }
+// Whether a reload would go on with the player's own text.
+pub live has_text_left = @is_own_text
+  and (@current.phase != :finished or @current.tablet.lines.flatten().size < @own_text.signs.size)
 
 // Goes on with the player's own text if there's any left.
 pub fn next_tablet(way: ReturnWay) {
@@ -242,10 +239,11 @@ task watch_waiting_tablet {
   update_waiting_tablet()
 }
 
+// A reload carves an unfinished tablet again.
 task move_bookmark {
   restart on @own_text, @current.phase == :finished
 
-  bookmark.keep_unread(unread())
+  bookmark.keep_unread(if @current.phase == :finished { uncarved() } else { @own_text })
 }
 
 task pause_when_hidden {

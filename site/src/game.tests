@@ -67,6 +67,15 @@ test "erasing progress drops the rest of a pasted text" {
   expect not read_tablet(tab, :mirrored).contains("FURROW")
 }
 
+test "after a finished tablet, erasing warns of dropping my text only if some is left" {
+  (count, is_any_left) = each((Size(4), false), (20, true))
+  tab = open_tab("/")
+  paste_in(tab, furrows(count))
+  skim(tab)
+  for button in ["Progress", "Erase my progress"] { tab.click(button) }
+  expect tab.has_text(css("dialog"), "The rest of your text will be dropped.") == is_any_left
+}
+
 test "a second text replaces the rest of the first, unless it's refused" {
   set_time_limit(120s)
   tab = open_tab("/")

@@ -42,7 +42,7 @@ action ask_to_erase() {
   skip if running
 
   var detail = "You'll start again from the first tablet, with empty charts."
-  if game.has_text_left() { detail += " The rest of your text will be dropped." }
+  if game.has_text_left { detail += " The rest of your text will be dropped." }
   if not my_letters.practiced.is_empty() { detail += " Your letters to practice will be cleared." }
   if await dialog.confirm("Erase your progress?", detail, accept: "Erase", is_destructive: true) {
     game.start_over()
