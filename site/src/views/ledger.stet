@@ -6,14 +6,16 @@ import ../game
 import ../my_letters
 import ../progress
 import ../rules/history { Score }
-import ../rules/tally { Speed, total }
+import ../rules/tally { total }
 import ./figures { SpeedFigure, out_of }
 
+// What a row is sorted by. The table is slower with nested fields, so these have a bare figure for
+// each speed, and its cell is drawn from the score.
 pub data Entry {
   number: Int,
   return_way: Text,
-  forward_speed: Speed?,
-  return_speed: Speed?,
+  forward_speed: Int?,
+  return_speed: Int?,
   found: Int,
   missed: Int,
   false_taps: Int,
@@ -28,8 +30,8 @@ fn entry(number: Int, score: Score) -> Entry {
   Entry {
     number,
     return_way: score.return_way.label,
-    forward_speed: score.forward.speed(),
-    return_speed: score.back.speed(),
+    forward_speed: score.forward.speed()?.letters_a_minute,
+    return_speed: score.back.speed()?.letters_a_minute,
     found: all.found.size,
     missed: all.missed.size,
     false_taps: all.false_taps,
@@ -54,8 +56,8 @@ pub view Ledger() {
   live columns = [
     data_table.column("number", "Tablet"),
     data_table.column("return_way", "Return lines"),
-    data_table.column("forward_speed.letters_a_minute", "Forward speed", numeric: true),
-    data_table.column("return_speed.letters_a_minute", "Return speed", numeric: true),
+    data_table.column("forward_speed", "Forward speed", numeric: true),
+    data_table.column("return_speed", "Return speed", numeric: true),
     data_table.column("found", "Found", numeric: true),
     data_table.column("missed", "Missed", numeric: true),
     data_table.column("false_taps", "False taps", numeric: true),
@@ -69,9 +71,10 @@ pub view Ledger() {
   </header>
   <data_table.Table table={@table} label="Every tablet" class="ledger">
     view cell(row, field) {
+      score = progress.scores.get(row.number - 1) else return
       match field {
-        "forward_speed.letters_a_minute" => <span><SpeedFigure speed={row.forward_speed}/></span>
-        "return_speed.letters_a_minute" => <span><SpeedFigure speed={row.return_speed}/></span>
+        "forward_speed" => <span><SpeedFigure speed={score.forward.speed()}/></span>
+        "return_speed" => <span><SpeedFigure speed={score.back.speed()}/></span>
         "right_answers" => "{out_of(row.right_answers else 0, row.questions)}"
         else => "{@table.cell_text(row, field)}"
       }
