@@ -1,8 +1,32 @@
 import test_tabs { becomes_true, css, open_tab, wait }
-import ./player { look, open_at, shrug, skim, turn_after, walk_lines }
+import ./player {
+  four_lines, look, look_at, note_choices, open_at, paste_in, shrug, skim, spelled, turn_after,
+  walk_lines,
+}
 import ./rules/shapes { Direction }
 
 with test_tabs
+
+test "the first game in README.md goes as it says" {
+  tab = open_tab("/")
+  paste_in(tab, four_lines)
+  tab.type("Letters to practice", "pl")
+  tab.click("Start plowing")
+  var lines = List<Text>()
+  for line, letter in ["L", "", "P", "P"] {
+    lines.push(spelled(look_at(tab, line, :mirrored)).trim())
+    if letter != "" { tab.click(css(".open [aria-label='{letter}']")) }
+    turn_after(tab, 10s)
+  }
+
+  expect lines
+    == ["THE LAZY QUEEN BURIED", "SIX JARS OF FIGS. THE", "PROUD JUDGE SEIZED A", "BRONZE PLOW."]
+  expect note_choices(tab, four_lines).right.size == 4
+  expect tab.texts(css(".verdict > *"))
+    == ["You found 3 of 4", "Mirrored, you read at 74% of your forward speed."]
+  expect tab.texts(css(".speeds .figure")) == ["105", "78"]
+  expect tab.attribute(css("#line-3 .missed"), "aria-label") == "L, missed"
+}
 
 test "a made-up tablet draws the same flipped letters in each direction, and each can be found" {
   set_time_limit(120s)
