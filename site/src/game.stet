@@ -88,6 +88,9 @@ fn new_round(text: Passage, way: ReturnWay, letters: Priorities) -> Round {
 }
 
 fn set_out(take text: Passage, way: ReturnWay) {
+  claim @current.tablet.priorities.practiced == old my_letters.practiced
+  claim @current.tablet.priorities.hardly_noticed == old progress.hardly_noticed
+
   @current = new_round(text, way, priorities())
   @own_text = text
 }
